@@ -1,0 +1,58 @@
+// Everything that the team has written down, and its form in a file.
+import json { Json }
+import unicode
+import ./kiosk { Screen }
+
+pub data Plan { screens: List<Screen> = [] }
+
+pub Plan is Json { is_saved = true }
+
+// Why a file or an edit was rejected, in words for the user.
+pub data Refusal { reason: Text }
+
+pub fn Plan.from_json(source: [u8]) -> Plan {
+  plan = json.decode_saved<Plan>(source) catch e {
+    fail Refusal { reason: if e.path.is_empty() { "{e}" } else { "{e.path}: {e.reason}" } }
+  }
+
+  plan.validate()
+  plan
+}
+
+// Fails unless every name is usable.
+pub fn Plan.validate(self) {
+  validate_names("screen", @screens.map(screen => screen.name))
+  for screen in @screens {
+    validate_tags("fact", screen.needs)
+    validate_tags("fact", screen.collects)
+    validate_tags("trait", screen.turns_away)
+  }
+}
+
+fn validate_names(kind: Str, names: [Text]) {
+  var seen = Set<Text>()
+  for name in names {
+    if unicode.trim(name).is_empty() { fail Refusal { reason: "Every {kind} needs a name." } }
+    if name.chars.any(char => char.is_unsafe_to_print()) {
+      fail Refusal { reason: "No {kind} can have a control character in its name." }
+    }
+
+    if not seen.add(unicode.name_key(name)) {
+      fail Refusal { reason: "The {kind} \"{name}\" is listed twice." }
+    }
+  }
+}
+
+// Facts and traits are matched exactly, so each has only one spelling. Commas separate them.
+fn validate_tags(kind: Str, tags: [Text]) {
+  validate_names(kind, tags)
+  for tag in tags {
+    if tag.has(',') {
+      fail Refusal { reason: "The {kind} \"{tag}\" can't have a comma in it." }
+    }
+
+    if tag != unicode.name_key(tag) {
+      fail Refusal { reason: "Write the {kind} \"{tag}\" as \"{unicode.name_key(tag)}\"." }
+    }
+  }
+}

@@ -1,0 +1,32 @@
+// Returns why the text isn't a plan, or "" if it is one.
+fn complaint(source: Str) -> Text {
+  _ = Plan.from_json(source) catch e { return e.reason }
+  ""
+}
+
+fn with_screen(fields: Str) -> Text { `{"screens":[{` + fields + `}]}` }
+
+test "a screen needs only a name and a duration" {
+  expect Plan.from_json(with_screen(`"name":"Hello","seconds":5`)).screens
+    == [Screen { name: "Hello", seconds: 5 }]
+}
+
+test "a negative duration or a misspelled field is rejected" {
+  expect complaint(with_screen(`"name":"A","seconds":-1`)).contains("screens[0].seconds")
+  expect complaint(with_screen(`"name":"A","seconds":1,"need":["x"]`)).contains("need")
+}
+
+test "names can't be blank, unprintable or the same but for case" {
+  expect complaint(with_screen(`"name":" ","seconds":1`)) == "Every screen needs a name."
+  expect complaint(with_screen(`"name":"\u001b[2J","seconds":1`))
+    == "No screen can have a control character in its name."
+  expect complaint(with_screen(`"name":"A","seconds":1},{"name":"a","seconds":2`))
+    == `The screen "a" is listed twice.`
+}
+
+test "a fact has one spelling" {
+  expect complaint(with_screen(`"name":"A","seconds":1,"needs":["Seat "]`))
+    == `Write the fact "Seat " as "seat".`
+  expect complaint(with_screen(`"name":"A","seconds":1,"collects":["a,b"]`))
+    == `The fact "a,b" can't have a comma in it.`
+}
