@@ -13,3 +13,32 @@ pub data Screen is Json {
 }
 
 pub fn Screen.is_check(self) -> Bool { not @turns_away.is_empty() }
+
+// Picks out the travelers who have a trait, such as "bags", or those who don't.
+pub type Condition = has(Text) | lacks(Text)
+
+pub Condition is Json
+
+pub fn Condition.subject(self) -> Str {
+  match self {
+    :has(name) | :lacks(name) => name
+  }
+}
+
+pub fn Condition.opposite(self) -> Condition {
+  match self {
+    :has(name) => :lacks(name)
+    :lacks(name) => :has(name)
+  }
+}
+
+pub fn Condition.is_met(self, traits: [Text]) -> Bool {
+  match self {
+    :has(name) => traits.has(name)
+    :lacks(name) => not traits.has(name)
+  }
+}
+
+pub fn meets_all(conditions: [Condition], traits: [Text]) -> Bool {
+  conditions.all(condition => condition.is_met(traits))
+}

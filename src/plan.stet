@@ -2,8 +2,15 @@
 import json { Json }
 import unicode
 import ./kiosk { Screen }
+import ./outline { Step }
 
-pub data Plan { screens: List<Screen> = [] }
+// One way of ordering and nesting the plan's screens. It may use a screen any number of times.
+pub data Arrangement { name: Text, steps: List<Step> = [] }
+
+pub data Plan {
+  screens: List<Screen> = [],
+  arrangements: List<Arrangement> = [Arrangement { name: "First draft" }],
+}
 
 pub Plan is Json { is_saved = true }
 
@@ -19,13 +26,32 @@ pub fn Plan.from_json(source: [u8]) -> Plan {
   plan
 }
 
-// Fails unless every name is usable.
+// Fails unless every name is usable, and every screen that an arrangement uses is listed.
 pub fn Plan.validate(self) {
   validate_names("screen", @screens.map(screen => screen.name))
   for screen in @screens {
     validate_tags("fact", screen.needs)
     validate_tags("fact", screen.collects)
     validate_tags("trait", screen.turns_away)
+  }
+
+  if @arrangements.is_empty() {
+    fail Refusal { reason: "A plan needs at least one arrangement." }
+  }
+
+  validate_names("arrangement", @arrangements.map(arrangement => arrangement.name))
+  listed = Set.of(@screens.map(screen => screen.name))
+  for arrangement in @arrangements {
+    for line in outline.lines(arrangement.steps) {
+      match line.entry {
+        :branch(condition) => validate_tags("trait", [condition.subject()])
+        :screen(name) => if not listed.has(name) {
+          fail Refusal {
+            reason: "\"{arrangement.name}\" uses \"{name}\", which isn't a listed screen.",
+          }
+        }
+      }
+    }
   }
 }
 

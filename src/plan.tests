@@ -30,3 +30,15 @@ test "a fact has one spelling" {
   expect complaint(with_screen(`"name":"A","seconds":1,"collects":["a,b"]`))
     == `The fact "a,b" can't have a comma in it.`
 }
+
+test "an arrangement uses only listed screens, however deep" {
+  steps = `[{"branch":{"when":{"has":"bags"},"steps":[{"screen":"Tags"}]}}]`
+  arrangements = `"arrangements":[{"name":"Today","steps":` + steps + "}]}"
+  expect complaint(`{"screens":[{"name":"Tags","seconds":1}],` + arrangements) == ""
+  expect complaint("\{" + arrangements) == `"Today" uses "Tags", which isn't a listed screen.`
+}
+
+test "there is always an arrangement" {
+  expect Plan.from_json(`{}`).arrangements.size == 1
+  expect complaint(`{"arrangements":[]}`) == "A plan needs at least one arrangement."
+}
