@@ -14,6 +14,9 @@ pub data Screen is Json {
 
 pub fn Screen.is_check(self) -> Bool { not @turns_away.is_empty() }
 
+// A kind of traveler. One of weight 6 is twice as common as one of weight 3.
+pub data Traveler is Json { name: Text, weight: u32, traits: List<Text> = [] }
+
 // Picks out the travelers who have a trait, such as "bags", or those who don't.
 pub type Condition = has(Text) | lacks(Text)
 

@@ -1,7 +1,7 @@
 // Everything that the team has written down, and its form in a file.
 import json { Json }
 import unicode
-import ./kiosk { Screen }
+import ./kiosk { Screen, Traveler }
 import ./outline { Step }
 
 // One way of ordering and nesting the plan's screens. It may use a screen any number of times.
@@ -9,6 +9,7 @@ pub data Arrangement { name: Text, steps: List<Step> = [] }
 
 pub data Plan {
   screens: List<Screen> = [],
+  travelers: List<Traveler> = [],
   arrangements: List<Arrangement> = [Arrangement { name: "First draft" }],
 }
 
@@ -34,6 +35,9 @@ pub fn Plan.validate(self) {
     validate_tags("fact", screen.collects)
     validate_tags("trait", screen.turns_away)
   }
+
+  validate_names("traveler", @travelers.map(traveler => traveler.name))
+  for traveler in @travelers { validate_tags("trait", traveler.traits) }
 
   if @arrangements.is_empty() {
     fail Refusal { reason: "A plan needs at least one arrangement." }
