@@ -1,0 +1,74 @@
+import ./fixtures { step }
+import ./model { Stroke, TravelerSketch }
+
+const screens = [
+  Screen { name: "Find", seconds: 10, collects: ["booking", "name"] },
+  Screen { name: "Name", seconds: 7, collects: ["name"] },
+  Screen { name: "Passport", seconds: 20, collects: ["name", "passport"] },
+  Screen { name: "Notice", seconds: 3 },
+  Screen { name: "Visa", seconds: 5, turns_away: ["no visa"] },
+]
+
+const travelers = [
+  Traveler { name: "Local", weight: 9 },
+  Traveler { name: "Visitor", weight: 1, traits: ["no visa"] },
+]
+
+fn report_for(names: [Str]) -> Report {
+  run(flow.lay_out(screens, names.map(name => step(name))), travelers)
+}
+
+test "a screen that only repeats is waste, but not one that also asks something new" {
+  outcome = report_for(["Find", "Name", "Passport", "Notice"]).outcomes[0]
+  expect outcome.repeats == [Repeat { stop: 1, fact: "name" }, Repeat { stop: 2, fact: "name" }]
+  expect outcome.trip.seconds == 40 and outcome.wasted_seconds == 7
+}
+
+test "all of a trip to the desk is waste, and a repeat in it isn't counted twice" {
+  expect report_for(["Find", "Name", "Visa", "Notice"]).totals == Totals {
+    weight: 10,
+    seconds: 9 * 25 + 22,
+    wasted_seconds: 9 * 7 + 22,
+    repeats: 10,
+    sent_to_desk: 1,
+  }
+}
+
+test "checking early wastes less" {
+  expect report_for(["Find", "Passport", "Visa"]).totals.wasted_seconds == 35
+  expect report_for(["Visa", "Find", "Passport"]).totals.wasted_seconds == 5
+}
+
+test "the totals agree with a plain walk" (strokes: List<Stroke>, sketches: List<TravelerSketch>) {
+  built = model.build(strokes)
+  people = model.travelers_from(sketches)
+  var expected = Totals { weight: 0, seconds: 0, wasted_seconds: 0, repeats: 0, sent_to_desk: 0 }
+  for person in people {
+    var asked = List<Text>(), seconds = 0, wasted = 0
+    weight = i128(person.weight)
+    for screen in model.walk(built.screens, built.steps, person.traits) {
+      seconds += screen.seconds
+      again = screen.collects.count(fact => asked.has(fact))
+      asked.extend(screen.collects)
+      expected.repeats += weight * again
+      if 0 < again
+          and again == screen.collects.size
+          and not screen.prints
+          and screen.turns_away.size == 0 {
+        wasted += screen.seconds
+      }
+
+      if screen.turns_away.any(name => person.traits.has(name)) {
+        wasted = seconds
+        expected.sent_to_desk += weight
+        break
+      }
+    }
+
+    expected.weight += weight
+    expected.seconds += weight * seconds
+    expected.wasted_seconds += weight * wasted
+  }
+
+  expect run(flow.lay_out(built.screens, built.steps), people).totals == expected
+}
