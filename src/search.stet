@@ -1,0 +1,58 @@
+// Finds a kind of traveler who gets past every one of some nests of branches, if there is one.
+//
+// Trying every mix of traits would take 2^n steps, so this only decides the traits that matter.
+import ./kiosk { Condition, meets_all }
+
+// The conditions of branches that are nested in each other. A traveler enters by meeting them all.
+pub type Nest = List<Condition>
+
+// No trait is both had and lacked, so some traveler meets all of these.
+pub spec fn is_possible(conditions: [Condition]) -> Bool {
+  every condition in conditions { not conditions.has(condition.opposite()) }
+}
+
+pub fn rules_out(known: [Condition], nest: [Condition]) -> Bool {
+  nest.any(condition => known.has(condition.opposite()))
+}
+
+// Returns conditions that include `known` and keep a traveler out of every nest.
+pub fn avoid(known: [Condition], nests: [Nest]) -> List<Condition>? {
+  proved require is_possible(known)
+  claim if result is some(found) {
+    is_possible(found)
+      and (every condition in known { found.has(condition) })
+      and (every nest in nests { rules_out(found, nest) })
+  }
+
+  claim if result is none {
+    every traits: List<Text> {
+      if meets_all(known, traits) {
+        any nest in nests { meets_all(nest, traits) }
+      }
+    }
+  }
+
+  open = nests.filter(nest => not rules_out(known, nest))
+  if open.is_empty() { return copy known }
+  if open.any(nest => nest.all(condition => known.has(condition))) { return none }
+
+  next = next_to_decide(known, open)
+  avoid(known + [next.opposite()], open) else avoid(known + [next], open)
+}
+
+// Any undecided condition would give the right answer, but this order keeps the search short. A
+// nest's last condition leaves no choice. After those come traits that the nests use both ways,
+// since once they're decided, no later choice has to be undone.
+fn next_to_decide(known: [Condition], open: [Nest]) -> Condition {
+  claim not known.has(result)
+  claim any nest in open { nest.has(result) }
+
+  if open.first_where(nest => nest.count(condition => not known.has(condition)) == 1)
+      is some(nest) {
+    return nest.first_where(condition => not known.has(condition)) else panic("one is undecided")
+  }
+
+  undecided = open.flat_map(nest => nest.filter(condition => not known.has(condition)))
+  used = Set.of(undecided)
+  undecided.first_where(condition => used.has(condition.opposite())) else undecided[0]
+}
