@@ -1,0 +1,36 @@
+// The rules restated for one stop at a time, which is how they're checked.
+part of rules
+
+spec fn is_collected(stops: [Stop], fact: Text, traits: [Text]) -> Bool {
+  any stop in stops {
+    meets_all(stop.conditions, traits) and stop.screen.collects.has(fact)
+  }
+}
+
+spec fn is_ready_at(stops: [Stop], at: Int, traits: [Text]) -> Bool {
+  if 0 <= at < stops.size and meets_all(stops[at].conditions, traits) {
+    every fact in stops[at].screen.needs { is_collected(stops[..at], fact, traits) }
+  } else {
+    true
+  }
+}
+
+spec fn is_safe_at(stops: [Stop], at: Int, traits: [Text]) -> Bool {
+  if 0 <= at < stops.size and meets_all(stops[at].conditions, traits) and stops[at].screen.prints {
+    every later in at + 1..stops.size {
+      if meets_all(stops[later].conditions, traits) { stops[later].screen.turns_away.size == 0 }
+    }
+  } else {
+    true
+  }
+}
+
+proof fn ready_at_each_stop(stops: [Stop], traits: [Text]) {
+  claim has_facts_ready(shown(stops, traits))
+    == every at in 0..stops.size { is_ready_at(stops, at, traits) }
+}
+
+proof fn safe_at_each_stop(stops: [Stop], traits: [Text]) {
+  claim prints_after_checks(shown(stops, traits))
+    == every at in 0..stops.size { is_safe_at(stops, at, traits) }
+}
