@@ -27,6 +27,13 @@ pub fn Plan.from_json(source: [u8]) -> Plan {
   plan
 }
 
+const sample_json: [u8] = embed "sample.json"
+
+// A small airport, to try the program on.
+pub fn Plan.sample() -> Plan {
+  Plan.from_json(sample_json) catch _ { panic("the sample is valid") }
+}
+
 // Fails unless every name is usable, and every screen that an arrangement uses is listed.
 pub fn Plan.validate(self) {
   validate_names("screen", @screens.map(screen => screen.name))

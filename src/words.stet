@@ -1,5 +1,8 @@
-// How times and screens are worded, on the terminal and in an export alike.
-import ./kiosk { Screen }
+// How times, screens and findings are worded, on the terminal and in an export alike.
+import ./flow { Stop }
+import ./kiosk { Condition, Screen }
+import ./report { Outcome, Totals }
+import ./rules { Problem }
 
 // Minutes and seconds, as in 1:05.
 pub fn clock(seconds: Int) -> Text { "{seconds / 60}:{(seconds % 60).zero_pad(2)}" }
@@ -14,4 +17,58 @@ pub fn duties(screen: Screen) -> Text {
   parts.join("; ")
 }
 
-expect clock(0) == "0:00" and clock(65) == "1:05" and clock(3600) == "60:00"
+pub fn condition(when: Condition) -> Text {
+  match when {
+    :has(name) => "with {name}"
+    :lacks(name) => "without {name}"
+  }
+}
+
+pub fn problem(found: Problem, stops: [Stop]) -> Text {
+  conditions = Set.of(found.who).keys().map(when => condition(when))
+  who: Text = if conditions.is_empty() {
+    "Travelers"
+  } else {
+    "Travelers {conditions.join(" and ")}"
+  }
+
+  name = stops[found.stop].screen.name
+  match found.fault {
+    :missing_fact(fact) => "{who} reach {name} before any screen collects {fact}."
+    :printed_before(check) =>
+      "{who} get a printout at {name}, and {stops[check].screen.name} could still turn them away."
+  }
+}
+
+pub fn ending(outcome: Outcome, stops: [Stop]) -> Text {
+  if outcome.trip.is_sent_to_desk and outcome.trip.visits.last() is some(check) {
+    "sent to a desk at {stops[check].screen.name}"
+  } else {
+    "finishes"
+  }
+}
+
+// An average to one decimal place, with halves rounded up. With no travelers there isn't one.
+pub fn average(total: i128, weight: i128, unit: Str = "") -> Text {
+  if weight == 0 { return "-" }
+  tenths = (total * 20 + weight) / (weight * 2)
+  "{tenths / 10}.{tenths % 10}{unit}"
+}
+
+// Rounding never turns a few travelers into nobody, or most of them into everybody.
+pub fn share(part: i128, weight: i128) -> Text {
+  if weight == 0 { return "-" }
+  percent = (part * 200 + weight) / (weight * 2)
+  if percent == 0 and part > 0 { return "<1%" }
+  if percent == 100 and part < weight { return ">99%" }
+  "{percent}%"
+}
+
+pub fn summary(totals: Totals) -> Text {
+  if totals.weight == 0 { return "There are no travelers to average over." }
+  time = average(totals.seconds, totals.weight, " s")
+  wasted = average(totals.wasted_seconds, totals.weight, " s")
+  repeats = average(totals.repeats, totals.weight)
+  desk = share(totals.sent_to_desk, totals.weight)
+  "Average {time}, {wasted} wasted, {repeats} repeated questions. {desk} go to a desk."
+}

@@ -1,0 +1,50 @@
+// All that's worked out about one arrangement, so that drawing it computes nothing.
+import ./flow { Stop }
+import ./outline { Line, Place }
+import ./plan { Arrangement, Plan }
+import ./report { Report }
+import ./rules { Problem }
+
+pub data Study {
+  lines: List<Line>,
+  stops: List<Stop>,
+  // For each line, its position in `stops`, or none if it's a branch.
+  stop_of_line: List<Size?>,
+  // For each stop, the total weight of the travelers who see it.
+  audience: List<i128>,
+  problems: List<Problem>,
+  report: Report,
+}
+
+pub fn Study.new(whole: Plan, arrangement: Arrangement) -> Study {
+  lines = outline.lines(arrangement.steps)
+  stops = flow.lay_out(whole.screens, arrangement.steps)
+  var stop_at = Map<Place, Size>()
+  for at, stop in stops { stop_at[stop.place] = at }
+
+  results = report.run(stops, whole.travelers)
+  var audience = List.filled(stops.size, i128(0))
+  for at, traveler in whole.travelers {
+    for stop in results.outcomes[at].trip.visits { audience[stop] += traveler.weight }
+  }
+
+  Study {
+    lines,
+    stops,
+    stop_of_line: lines.map(line => stop_at.get(line.place)),
+    audience,
+    problems: rules.find_problems(stops),
+    report: results,
+  }
+}
+
+// How long a traveler has spent by the end of each stop, or none for a stop that they don't see.
+pub fn Study.running_times(self, traveler: Size) -> List<Int?> {
+  var times: List<Int?> = List.filled(@stops.size, none), spent = 0
+  for stop in @report.outcomes[traveler].trip.visits {
+    spent += @stops[stop].screen.seconds
+    times[stop] = spent
+  }
+
+  times
+}
