@@ -1,25 +1,38 @@
-// What the terminal shows, and what each key does.
+// The frame around the tabs, and the keys that work in all of them.
 import extra/term_ui as ui
-import ./app { App }
+import extra/tui { Style }
+import ./app { App, Tab }
+import ./outline_tab
+import ./screens_tab
+import ./widgets { bad, good, muted }
 import ./words
 
-const screen_columns = [
-  ui.TableColumn { title: "Screen", width: :percent(30) },
-  ui.TableColumn { title: "Time", width: :fixed(6), align: :right },
-  ui.TableColumn { title: "What it does" },
-]
-
 pub fn show(edit app: App) {
-  screens = app.plan.screens
-  app.screen = ui.table_list("screens", screen_columns, screens.size, app.screen, (row, column) => {
-    screen = screens[row]
-    match column {
-      0 => ui.label(screen.name)
-      1 => ui.label(words.clock(screen.seconds), align: :right)
-      else => ui.label(words.duties(screen))
-    }
+  header(edit app)
+  match app.tab {
+    :outline => outline_tab.show(edit app)
+    :screens => screens_tab.show(edit app)
+  }
+
+  ui.column(padding: (1, 0), () => {
+    ui.label(words.summary(app.study().report.totals), style: Style { bold: true })
+    ui.label("t next traveler  [ ] arrangement  q quit", style: muted)
   })
 
-  if ui.is_pressed(:char('q'), help: "quit") { ui.quit() }
-  ui.key_help()
+  if ui.is_pressed(:char('[')) { app.cycle_arrangement(-1) }
+  if ui.is_pressed(:char(']')) { app.cycle_arrangement(1) }
+  if ui.is_pressed(:char('q')) { ui.quit() }
+}
+
+fn header(edit app: App) {
+  ui.row(() => {
+    for at, tab in Tab.all {
+      ui.label(" {at + 1} {tab.title} ", style: Style { reverse: tab == app.tab })
+      if ui.is_pressed(:char(Char(u8('1' + at)))) { app.tab = tab }
+    }
+
+    ui.label(app.arrangement().name, style: Style { bold: true }, align: :right, width: :fill)
+    count = app.study().problems.size
+    ui.label(" {words.verdict(count)} ", style: if count == 0 { good } else { bad })
+  })
 }

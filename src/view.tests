@@ -1,10 +1,20 @@
-import ./kiosk { Screen }
-import ./plan { Plan }
+import ./driver { after_keys, down, picture }
+
+test "the outline shows each screen's time, who sees it, and the followed traveler's clock" {
+  shown = picture(after_keys(""))
+  expect shown.contains("Outline, following Commuter") and shown.contains("Today ✓ valid")
+  expect shown.contains("│ Count bags 0:08 54% │")
+    and shown.contains("Print boarding pass print 0:08 88% 1:41")
+  expect picture(after_keys("t")).contains("│ Count bags 0:08 54% 1:38")
+  expect shown.contains("Visa missing desk 2:43") and shown.contains("Average 137.7 s")
+}
+
+test "a line that breaks a rule is marked, and explained when it's selected" {
+  shown = picture(after_keys("[" + down.repeat(4)))
+  expect shown.contains("Pass first ✗ 3 problems") and shown.contains("✗ Print boarding pass")
+  expect shown.contains("✗ Travelers with foreign trip get a printout")
+}
 
 test "the screens are listed with their times and facts" {
-  seat = Screen { name: "Choose seat", seconds: 75, needs: ["booking"], collects: ["seat"] }
-  var app = App.new(Plan { screens: [seat] }), session = ui.Session.new((80, 24))
-  frame = session.render((edit provider) => with ui.View = edit provider { show(edit app) })
-  expect frame.text().contains("Choose seat") and frame.text().contains("1:15")
-  expect frame.text().contains("needs booking; collects seat")
+  expect picture(after_keys("2")).contains("Choose seat 0:25 needs flight; collects seat")
 }

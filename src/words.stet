@@ -14,7 +14,7 @@ pub fn duties(screen: Screen) -> Text {
   if not screen.collects.is_empty() { parts.push("collects {screen.collects.join(", ")}") }
   if screen.is_check() { parts.push("turns away {screen.turns_away.join(", ")}") }
   if screen.prints { parts.push("prints") }
-  parts.join("; ")
+  if parts.is_empty() { "needs and collects nothing" } else { parts.join("; ") }
 }
 
 pub fn condition(when: Condition) -> Text {
@@ -38,6 +38,10 @@ pub fn problem(found: Problem, stops: [Stop]) -> Text {
     :printed_before(check) =>
       "{who} get a printout at {name}, and {stops[check].screen.name} could still turn them away."
   }
+}
+
+pub fn verdict(problem_count: Size) -> Text {
+  if problem_count == 0 { "✓ valid" } else { "✗ {problem_count.with_noun("problem", "problems")}" }
 }
 
 pub fn ending(outcome: Outcome, stops: [Stop]) -> Text {

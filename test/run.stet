@@ -30,6 +30,8 @@ fn main() {
   :started(child) = exec.start("{program} plan.json", options) else panic("it didn't start")
   terminal = Exec.stream(child, :input) else panic("it has no terminal")
   var screen = tui.Pane.new(80, 24, 0)
+  wait_for(terminal, edit screen, "Outline")
+  terminal.add("2".bytes)
   wait_for(terminal, edit screen, "Welcome")
   terminal.add("q".bytes)
 

@@ -1,0 +1,29 @@
+// Helpers that run the view with no terminal.
+import extra/term_ui as ui
+import extra/tui { Frame }
+import ./app { App }
+import ./plan { Plan }
+import ./view
+
+pub const down = "\x1b[B"
+
+pub fn render(edit session: ui.Session, edit state: App) -> Frame {
+  session.render((edit provider) => with ui.View = edit provider { view.show(edit state) })
+}
+
+pub fn after_keys(keys: Str, take start: Plan = Plan.sample()) -> App {
+  var state = App.new(start), session = ui.Session.new((80, 24))
+  session.send_keys(keys, uses_alt: false)
+  _ = render(edit session, edit state)
+  state
+}
+
+// The text on the terminal, with each run of spaces cut to one.
+pub fn picture(take state: App) -> Text {
+  var session = ui.Session.new((80, 30))
+  render(edit session, edit state)
+    .text()
+    .lines()
+    .map(line => line.words().list().join(" "))
+    .join("\n")
+}

@@ -1,0 +1,136 @@
+// The outline of one arrangement, beside the time that each traveler spends in it.
+import extra/term_ui as ui
+import extra/tui { Run, Style }
+import ./app { App }
+import ./study { Study }
+import ./widgets { bad, muted, number, number_column, plain, text_column, waste }
+import ./words
+
+const line_columns = [
+  text_column("  Step"),
+  number_column("Time"),
+  number_column("Seen"),
+  number_column("Clock"),
+]
+
+pub fn show(edit app: App) {
+  current = app.study()
+  ui.row(height: :fill, () => {
+    ui.panel(title(app), width: :weighted(5), () => line_list(edit app, current))
+    ui.panel("Travelers", width: :weighted(3), () => traveler_times(app, current))
+  })
+
+  widgets.details(() => line_details(current, app.cursor.line))
+  if ui.is_pressed(:char('t')) { app.cycle_traveler(1) }
+  if ui.is_pressed(:char('T')) { app.cycle_traveler(-1) }
+}
+
+fn title(app: App) -> Text {
+  followed = app.plan.travelers.get(app.cursor.traveler) else return "Outline"
+  "Outline, following {followed.name}"
+}
+
+fn line_list(edit app: App, current: Study) {
+  if current.lines.is_empty() {
+    ui.text("This outline is empty.", style: muted)
+    return ui.spacer()
+  }
+
+  has_traveler = not app.plan.travelers.is_empty()
+  times = if has_traveler { current.running_times(app.cursor.traveler) } else { List<Int?>() }
+  app.cursor.line = ui.table_list(
+    "lines",
+    line_columns,
+    current.lines.size,
+    app.cursor.line,
+    (row, column) => {
+      stop = current.stop_of_line[row] else {
+        if column == 0 { line_name(current, row, Style { color: :cyan }) }
+        return
+      }
+
+      style = if has_traveler and times[stop] is none { muted } else { plain }
+      match column {
+        0 => line_name(current, row, style)
+        1 => number(words.clock(current.stops[stop].screen.seconds), style)
+        2 => number(words.share(current.audience[stop], current.report.totals.weight), style)
+        else => if has_traveler and times[stop] is some(time) { number(words.clock(time)) }
+      }
+    },
+  )
+}
+
+fn line_name(current: Study, row: Size, style: Style) {
+  line = current.lines[row]
+  stop = current.stop_of_line[row]
+  is_broken = current.problems.any(problem => problem.stop == stop)
+  name: Text = match line.entry {
+    :screen(screen) => screen
+    :branch(condition) => "▾ {words.condition(condition)}"
+  }
+
+  var runs: List<Run> = [
+    Run { text: if is_broken { "✗ " } else { "  " }, style: bad },
+    Run { text: "│ ".repeat(line.depth()), style: muted },
+    Run { text: name, style: if is_broken { bad } else { style } },
+  ]
+  if stop is some(at) {
+    if current.stops[at].screen.is_check() { runs.push(Run { text: " check", style: waste }) }
+    if current.stops[at].screen.prints {
+      runs.push(Run { text: " print", style: Style { color: :magenta } })
+    }
+  }
+
+  ui.styled_text(runs, wraps: false)
+}
+
+// Shows the page of travelers that has the one who's being followed.
+fn traveler_times(app: App, current: Study) {
+  outcomes = current.report.outcomes
+  if outcomes.is_empty() { ui.text("There are no travelers yet.", style: muted) }
+  longest = outcomes.map(outcome => outcome.trip.seconds).max() else return ui.spacer()
+  ui.with_size((_, rows) => {
+    per_page = max(rows / 2, 1)
+    first = app.cursor.traveler / per_page * per_page
+    for at in first..min(first + per_page, outcomes.size) {
+      outcome = outcomes[at]
+      is_followed = at == app.cursor.traveler
+      ui.row(gap: 1, () => {
+        name = app.plan.travelers[at].name
+        ui.label(
+          "{if is_followed { "▸" } else { " " }}{name}",
+          style: Style { bold: is_followed },
+          width: :fill,
+        )
+        if outcome.trip.is_sent_to_desk { ui.label("desk", style: waste) }
+        ui.label(words.clock(outcome.trip.seconds))
+      })
+
+      ui.row(
+        padding: (1, 0),
+        () => widgets.time_bar(
+          F64(outcome.trip.seconds),
+          F64(outcome.wasted_seconds),
+          F64(longest),
+        ),
+      )
+    }
+  })
+}
+
+fn line_details(current: Study, row: Size) {
+  line = current.lines.get(row) else return
+  if line.entry is :branch(condition) {
+    return ui.text("Only travelers {words.condition(condition)} see the steps under this branch.")
+  }
+
+  stop = current.stop_of_line[row] else panic("each screen's line has a stop")
+  for problem in current.problems {
+    if problem.stop == stop {
+      ui.text("✗ {words.problem(problem, current.stops)}", style: bad)
+    }
+  }
+
+  screen = current.stops[stop].screen
+  ui.text("{screen.name}: {words.duties(screen)}")
+}

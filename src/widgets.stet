@@ -1,0 +1,42 @@
+// Styles and small pieces that the tabs share.
+import extra/term_ui as ui
+import extra/tui { Run, Style }
+
+pub const plain = Style {}
+pub const muted = Style { dim: true }
+pub const bad = Style { color: :red }
+pub const good = Style { color: :green }
+pub const waste = Style { color: :yellow }
+
+pub fn text_column(title: Str, width: ui.Length = :fill) -> ui.TableColumn {
+  ui.TableColumn { title, width }
+}
+
+pub fn number_column(title: Str) -> ui.TableColumn {
+  ui.TableColumn { title, width: :fixed(max(title.size, 5)), align: :right }
+}
+
+pub fn number(text: Str, style: Style = plain) { ui.label(text, style: style, align: :right) }
+
+// A bar as long as `total` is against `longest`, whose wasted part is shaded.
+pub fn time_bar(total: F64, wasted: F64, longest: F64) {
+  ui.canvas(height: :fixed(1), (edit frame) => {
+    cells = cells_for(total, longest, frame.columns)
+    useful = cells - cells_for(wasted, longest, frame.columns)
+    frame.put_row(0, 0, [
+      Run { text: "━".repeat(useful), style: good },
+      Run { text: "╍".repeat(cells - useful), style: waste },
+    ])
+  })
+}
+
+fn cells_for(amount: F64, longest: F64, width: Size) -> Int {
+  if amount == 0.0 {
+    0
+  } else {
+    (amount / longest * F64(width)).ceil().to_int_clamped(0, width)
+  }
+}
+
+// The area below a list, which says more about the selected row.
+pub fn details(children: fn()) { ui.column(height: :fixed(3), padding: (1, 0), children) }
