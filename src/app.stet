@@ -5,6 +5,8 @@ import ./study { Study }
 pub table Tab | title: Str {
   outline     | "Outline"
   screens     | "Screens"
+  travelers   | "Travelers"
+  compare     | "Compare"
 }
 
 // The position that's selected in each list. One whose list is empty is 0.
@@ -29,9 +31,13 @@ pub fn App.arrangement(self) -> read Arrangement { @plan.arrangements[@cursor.ar
 
 pub fn App.study(self) -> Frozen<Study> { @studies[@cursor.arrangement] }
 
-pub fn App.cycle_arrangement(edit self, by_places: Int) {
-  @cursor.arrangement = (@cursor.arrangement + by_places).floor_mod(@studies.size)
+pub fn App.select_arrangement(edit self, position: Size) {
+  @cursor.arrangement = position
   @keep_cursor_in_lists()
+}
+
+pub fn App.cycle_arrangement(edit self, by_places: Int) {
+  @select_arrangement((@cursor.arrangement + by_places).floor_mod(@studies.size))
 }
 
 pub fn App.cycle_traveler(edit self, by_places: Int) {

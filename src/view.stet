@@ -2,8 +2,10 @@
 import extra/term_ui as ui
 import extra/tui { Style }
 import ./app { App, Tab }
+import ./compare_tab
 import ./outline_tab
 import ./screens_tab
+import ./travelers_tab
 import ./widgets { bad, good, muted }
 import ./words
 
@@ -12,6 +14,8 @@ pub fn show(edit app: App) {
   match app.tab {
     :outline => outline_tab.show(edit app)
     :screens => screens_tab.show(edit app)
+    :travelers => travelers_tab.show(edit app)
+    :compare => compare_tab.show(edit app)
   }
 
   ui.column(padding: (1, 0), () => {

@@ -18,3 +18,18 @@ test "a line that breaks a rule is marked, and explained when it's selected" {
 test "the screens are listed with their times and facts" {
   expect picture(after_keys("2")).contains("Choose seat 0:25 needs flight; collects seat")
 }
+
+test "each traveler's waste and repeated questions are reported" {
+  shown = picture(after_keys("3" + down.repeat(4)))
+  expect shown.contains("Vacationer 20 20% 3:04 0:07 3 finishes")
+  expect shown.contains("Visa missing 4 4% 2:43 2:43 3 desk after 12")
+  expect shown.contains("(bags, foreign trip, no visa) is sent to a desk at Check visa.")
+  expect shown.contains("Asked again for name at Contact details, name at Scan passport")
+}
+
+test "arrangements are compared, and the selected one becomes current" {
+  state = after_keys("4" + down)
+  expect state.arrangement().name == "Checks first"
+  expect picture(state).contains("Today ✓ valid 137.7 s 18.6 s 1.7 12%")
+  expect picture(state).contains("Checks first ✓ valid 123.1 s 4.0 s 1.2 12%")
+}

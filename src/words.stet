@@ -1,6 +1,6 @@
 // How times, screens and findings are worded, on the terminal and in an export alike.
 import ./flow { Stop }
-import ./kiosk { Condition, Screen }
+import ./kiosk { Condition, Screen, Traveler }
 import ./report { Outcome, Totals }
 import ./rules { Problem }
 
@@ -46,10 +46,19 @@ pub fn verdict(problem_count: Size) -> Text {
 
 pub fn ending(outcome: Outcome, stops: [Stop]) -> Text {
   if outcome.trip.is_sent_to_desk and outcome.trip.visits.last() is some(check) {
-    "sent to a desk at {stops[check].screen.name}"
+    "is sent to a desk at {stops[check].screen.name}"
   } else {
     "finishes"
   }
+}
+
+pub fn traits(traveler: Traveler) -> Text {
+  if traveler.traits.is_empty() { "no traits" } else { traveler.traits.join(", ") }
+}
+
+// As in "name at Scan passport, name at Confirm name".
+pub fn repeats(outcome: Outcome, stops: [Stop]) -> Text {
+  outcome.repeats.map(repeat => "{repeat.fact} at {stops[repeat.stop].screen.name}").join(", ")
 }
 
 // An average to one decimal place, with halves rounded up. With no travelers there isn't one.
