@@ -1,5 +1,6 @@
 // The state of the interface, and what the user can do to it.
-import ./plan { Arrangement, Plan }
+import ./outline { Line }
+import ./plan { Arrangement, Plan, Refusal }
 import ./study { Study }
 
 pub table Tab | title: Str {
@@ -12,6 +13,11 @@ pub table Tab | title: Str {
 // The position that's selected in each list. One whose list is empty is 0.
 pub data Cursor { arrangement: Size = 0, line: Size = 0, screen: Size = 0, traveler: Size = 0 }
 
+// A version of the plan, and where the user was when they changed it.
+pub data Snapshot { plan: Frozen<Plan>, tab: Tab, cursor: Cursor }
+
+pub data Notice { text: Text, is_bad: Bool = false }
+
 // The whole state is copied at each key, so the large parts are frozen.
 pub data App {
   plan: Frozen<Plan>,
@@ -19,6 +25,10 @@ pub data App {
   studies: List<Frozen<Study>>,
   tab: Tab = :outline,
   cursor: Cursor = Cursor {},
+  past: List<Snapshot> = [],
+  future: List<Snapshot> = [],
+  // This is shown until the next key.
+  notice: Notice? = none,
 }
 
 pub fn App.new(take plan: Plan) -> App { App { studies: study_all(plan), plan: Frozen.of(plan) } }
@@ -30,6 +40,49 @@ fn study_all(whole: Plan) -> List<Frozen<Study>> {
 pub fn App.arrangement(self) -> read Arrangement { @plan.arrangements[@cursor.arrangement] }
 
 pub fn App.study(self) -> Frozen<Study> { @studies[@cursor.arrangement] }
+
+pub fn App.line(self) -> Line? { @studies[@cursor.arrangement].lines.get(@cursor.line) }
+
+pub fn App.tell(edit self, text: Str) { @notice = Notice { text } }
+
+pub fn App.refuse(edit self, refusal: Refusal) {
+  @notice = Notice { text: refusal.reason, is_bad: true }
+}
+
+// Every edit goes through here. One that's refused changes nothing.
+pub fn App.change(edit self, apply: fn(edit Plan) fails Refusal) fails Refusal {
+  var draft = copy @plan.value
+  apply(edit draft)
+  draft.validate()
+  if draft == @plan.value { return }
+
+  @past.push(Snapshot { plan: @plan, tab: @tab, cursor: @cursor })
+  @future.clear()
+  @adopt(Frozen.of(draft))
+}
+
+pub fn App.undo(edit self) {
+  earlier = @past.pop() else return @tell("There's nothing to undo.")
+  @future.push(Snapshot { ..earlier, plan: @plan })
+  @restore(earlier)
+}
+
+pub fn App.redo(edit self) {
+  later = @future.pop() else return @tell("There's nothing to redo.")
+  @past.push(Snapshot { ..later, plan: @plan })
+  @restore(later)
+}
+
+fn App.restore(edit self, snapshot: Snapshot) {
+  (@tab, @cursor) = (snapshot.tab, snapshot.cursor)
+  @adopt(snapshot.plan)
+}
+
+fn App.adopt(edit self, take version: Frozen<Plan>) {
+  @studies = study_all(version)
+  @plan = version
+  @keep_cursor_in_lists()
+}
 
 pub fn App.select_arrangement(edit self, position: Size) {
   @cursor.arrangement = position

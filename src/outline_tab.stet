@@ -1,7 +1,9 @@
 // The outline of one arrangement, beside the time that each traveler spends in it.
 import extra/term_ui as ui
-import extra/tui { Run, Style }
+import extra/tui { Key, Run, Style }
 import ./app { App }
+import ./edits
+import ./outline { Direction }
 import ./study { Study }
 import ./widgets { bad, muted, number, number_column, plain, text_column, waste }
 import ./words
@@ -21,8 +23,28 @@ pub fn show(edit app: App) {
   })
 
   widgets.details(() => line_details(current, app.cursor.line))
+  handle_keys(edit app) catch refusal { app.refuse(refusal) }
+}
+
+fn handle_keys(edit app: App) {
+  for direction in Direction.all {
+    (letter, arrow) = move_keys(direction)
+    if ui.is_pressed(:char(letter)) or ui.is_pressed(arrow, mods: :shift) {
+      edits.move_line(edit app, direction)
+    }
+  }
+
+  if ui.is_pressed(:char('d')) { edits.remove_line(edit app) }
+  if ui.is_pressed(:char('n')) { edits.select_next_problem(edit app) }
   if ui.is_pressed(:char('t')) { app.cycle_traveler(1) }
   if ui.is_pressed(:char('T')) { app.cycle_traveler(-1) }
+}
+
+table move_keys(direction: Direction) -> (Char, Key) {
+  :up      => ('K', :up)
+  :down    => ('J', :down)
+  :inward  => ('>', :right)
+  :outward => ('<', :left)
 }
 
 fn title(app: App) -> Text {
@@ -63,7 +85,7 @@ fn line_list(edit app: App, current: Study) {
 fn line_name(current: Study, row: Size, style: Style) {
   line = current.lines[row]
   stop = current.stop_of_line[row]
-  is_broken = current.problems.any(problem => problem.stop == stop)
+  is_broken = current.is_broken(row)
   name: Text = match line.entry {
     :screen(screen) => screen
     :branch(condition) => "▾ {words.condition(condition)}"

@@ -38,6 +38,10 @@ pub fn Study.new(whole: Plan, arrangement: Arrangement) -> Study {
   }
 }
 
+pub fn Study.is_broken(self, line: Size) -> Bool {
+  @problems.any(problem => problem.stop == @stop_of_line[line])
+}
+
 // How long a traveler has spent by the end of each stop, or none for a stop that they don't see.
 pub fn Study.running_times(self, traveler: Size) -> List<Int?> {
   var times: List<Int?> = List.filled(@stops.size, none), spent = 0

@@ -10,6 +10,11 @@ import ./widgets { bad, good, muted }
 import ./words
 
 pub fn show(edit app: App) {
+  ui.intercept_keys(event => {
+    if event is :key(_, _) { app.notice = none }
+    false
+  })
+
   header(edit app)
   match app.tab {
     :outline => outline_tab.show(edit app)
@@ -20,11 +25,13 @@ pub fn show(edit app: App) {
 
   ui.column(padding: (1, 0), () => {
     ui.label(words.summary(app.study().report.totals), style: Style { bold: true })
-    ui.label("t next traveler  [ ] arrangement  q quit", style: muted)
+    status_line(app)
   })
 
   if ui.is_pressed(:char('[')) { app.cycle_arrangement(-1) }
   if ui.is_pressed(:char(']')) { app.cycle_arrangement(1) }
+  if ui.is_pressed(:char('u')) { app.undo() }
+  if ui.is_pressed(:char('U')) { app.redo() }
   if ui.is_pressed(:char('q')) { ui.quit() }
 }
 
@@ -39,4 +46,12 @@ fn header(edit app: App) {
     count = app.study().problems.size
     ui.label(" {words.verdict(count)} ", style: if count == 0 { good } else { bad })
   })
+}
+
+fn status_line(app: App) {
+  if app.notice is some(notice) {
+    return ui.text(notice.text, style: if notice.is_bad { bad } else { good })
+  }
+
+  ui.label("J K < > move  d delete  t traveler  [ ] arrangement  u undo  q quit", style: muted)
 }
