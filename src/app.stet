@@ -1,4 +1,5 @@
 // The state of the interface, and what the user can do to it.
+import ./forms { Form }
 import ./outline { Line }
 import ./plan { Arrangement, Plan, Refusal }
 import ./study { Study }
@@ -27,6 +28,7 @@ pub data App {
   cursor: Cursor = Cursor {},
   past: List<Snapshot> = [],
   future: List<Snapshot> = [],
+  form: Form? = none,
   // This is shown until the next key.
   notice: Notice? = none,
 }

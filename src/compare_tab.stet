@@ -1,6 +1,8 @@
 // Every arrangement, with its averages over the sample travelers.
 import extra/term_ui as ui
 import ./app { App }
+import ./edits
+import ./forms { ArrangementForm }
 import ./study { Study }
 import ./widgets { bad, good, number, number_column, text_column }
 import ./words
@@ -35,6 +37,20 @@ pub fn show(edit app: App) {
       ui.text("✗ {words.problem(problem, current.stops)}", style: bad)
     }
   )
+
+  name = copy app.arrangement().name
+  if ui.is_pressed(:char('a')) { app.form = :arrangement(ArrangementForm { purpose: :add }) }
+  if ui.is_pressed(:char('c')) {
+    app.form = :arrangement(ArrangementForm { purpose: :duplicate, name: "{name} copy" })
+  }
+
+  if widgets.is_edit_pressed() {
+    app.form = :arrangement(ArrangementForm { purpose: :rename, name })
+  }
+
+  if ui.is_pressed(:char('d')) {
+    edits.remove_arrangement(edit app) catch refusal { app.refuse(refusal) }
+  }
 }
 
 fn cell(name: Str, studied: Study, longest: i128, column: Size) {

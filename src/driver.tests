@@ -6,6 +6,8 @@ import ./plan { Plan }
 import ./view
 
 pub const down = "\x1b[B"
+pub const escape = "\x1b"
+pub const clear_field = "\x15"
 
 pub fn render(edit session: ui.Session, edit state: App) -> Frame {
   session.render((edit provider) => with ui.View = edit provider { view.show(edit state) })

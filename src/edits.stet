@@ -1,7 +1,9 @@
 // The changes that the user can make to a plan. Each acts on what's selected.
+import unicode
 import ./app { App }
+import ./forms { ArrangementForm, Form, ScreenForm, TravelerForm }
 import ./outline { Direction, Place, Step }
-import ./plan { Refusal }
+import ./plan { Arrangement, Refusal }
 
 // Changes the current outline, and selects the line at the place that `apply` returns.
 fn change_outline(edit state: App, apply: fn(edit List<Step>) -> Place fails Refusal) {
@@ -52,4 +54,78 @@ pub fn select_next_problem(edit state: App) {
   }
 
   state.tell("This arrangement keeps both rules.")
+}
+
+// Applies a form and closes it. If it's refused, it stays open.
+pub fn submit(edit state: App, form: Form) {
+  match form {
+    :screen(screen) => save_screen(edit state, screen)
+    :traveler(traveler) => save_traveler(edit state, traveler)
+    :arrangement(arrangement) => name_arrangement(edit state, arrangement)
+  }
+
+  state.form = none
+}
+
+fn save_screen(edit state: App, form: ScreenForm) {
+  screen = form.to_screen()
+  state.change((edit draft) => {
+    at = form.replaces else return draft.screens.push(screen)
+    for edit arrangement in draft.arrangements {
+      outline.rename_screen(edit arrangement.steps, draft.screens[at].name, screen.name)
+    }
+
+    draft.screens[at] = screen
+  })
+
+  state.cursor.screen = form.replaces else (state.plan.screens.size - 1)
+}
+
+pub fn remove_screen(edit state: App) {
+  at = state.cursor.screen
+  name = copy (state.plan.screens.get(at) else return).name
+  if state.studies.find_where(studied => studied.stops.any(stop => stop.screen.name == name))
+      is some(user) {
+    fail Refusal {
+      reason: "{name} is still in the outline of {state.plan.arrangements[user].name}.",
+    }
+  }
+
+  state.change((edit draft) => { _ = draft.screens.remove(at) })
+}
+
+fn save_traveler(edit state: App, form: TravelerForm) {
+  traveler = form.to_traveler()
+  state.change((edit draft) => {
+    if form.replaces is some(at) {
+      draft.travelers[at] = traveler
+    } else {
+      draft.travelers.push(traveler)
+    }
+  })
+
+  state.cursor.traveler = form.replaces else (state.plan.travelers.size - 1)
+}
+
+pub fn remove_traveler(edit state: App) {
+  if state.plan.travelers.is_empty() { return }
+  at = state.cursor.traveler
+  state.change((edit draft) => { _ = draft.travelers.remove(at) })
+}
+
+fn name_arrangement(edit state: App, form: ArrangementForm) {
+  at = state.cursor.arrangement
+  name = unicode.trim(form.name)
+  state.change((edit draft) => match form.purpose {
+    :add => draft.arrangements.insert(at + 1, Arrangement { name })
+    :duplicate => draft.arrangements.insert(at + 1, Arrangement { ..draft.arrangements[at], name })
+    :rename => draft.arrangements[at].name = name
+  })
+
+  if form.purpose is not :rename { state.select_arrangement(at + 1) }
+}
+
+pub fn remove_arrangement(edit state: App) {
+  at = state.cursor.arrangement
+  state.change((edit draft) => { _ = draft.arrangements.remove(at) })
 }

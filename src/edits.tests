@@ -1,4 +1,5 @@
-import ./driver { after_keys, down, picture }
+import ./driver { after_keys, clear_field, down, escape, picture }
+import ./kiosk { Screen, Traveler }
 import ./plan { Plan }
 
 test "the selection follows a line that's moved, and the rules are checked at once" {
@@ -41,4 +42,57 @@ test "n goes round the lines that break a rule" {
   expect after_keys("[n").line()?.entry == :screen("Print boarding pass")
   expect after_keys("[nnn").line()?.entry == :screen("Check visa")
   expect after_keys("[nnnn").cursor == after_keys("[n").cursor
+}
+
+test "a screen is added from its form" {
+  state = after_keys("2a Sign \t12\tBooking\tSignature, name\tpet\t \r")
+  expect state.form is none
+    and state.plan.screens[state.cursor.screen] == Screen {
+      name: "Sign",
+      seconds: 12,
+      needs: ["booking"],
+      collects: ["signature", "name"],
+      turns_away: ["pet"],
+      prints: true,
+    }
+}
+
+test "a screen that's edited changes in every arrangement" {
+  state = after_keys("2e!\t{clear_field}16\r")
+  expect state.studies.all(studied => studied.lines[0].entry == :screen("Find booking!"))
+  expect state.studies.all(studied => studied.stops[0].screen.seconds == 16)
+}
+
+test "a form that's refused stays open with its text, and changes nothing" {
+  state = after_keys("2achoose SEAT\t5\r")
+  expect state.plan.value == Plan.sample() and state.past.is_empty()
+  expect picture(state).contains("is listed twice") and picture(state).contains("Name choose SEAT")
+  expect picture(after_keys("2aSign\r")).contains("Seconds must be a whole number")
+}
+
+test "Esc drops a form, and letters in one aren't commands" {
+  state = after_keys("2adqu3{escape}")
+  expect state.form is none and state.tab == :screens and state.plan.value == Plan.sample()
+}
+
+test "a screen can be deleted only when no arrangement uses it" {
+  expect picture(after_keys("2d")).contains("Find booking is still in the outline of Today.")
+  expect after_keys("2aSign\t5\rd").plan.value == Plan.sample()
+}
+
+test "travelers are added, edited and deleted" {
+  added = after_keys("3aPilot\t100\tCrew\r")
+  expect added.plan.travelers[8] == Traveler { name: "Pilot", weight: 100, traits: ["crew"] }
+  expect picture(added).contains("6% go to a desk")
+  expect after_keys("3\r\t0\r").plan.travelers[0].weight == 340
+  expect picture(after_keys("3" + "d".repeat(9) + "e1t")).contains("no travelers to average over")
+}
+
+test "arrangements are copied, added and renamed, and the last can't be deleted" {
+  copied = after_keys("4c\r1d")
+  expect copied.arrangement().name == "Today copy" and copied.study().lines.size == 17
+  expect copied.studies[0].lines.size == 18
+  expect after_keys("4aNew\r").study().lines.is_empty()
+  expect after_keys("4e!\r").arrangement().name == "Today!"
+  expect picture(after_keys("4ddd")).contains("A plan needs at least one arrangement.")
 }

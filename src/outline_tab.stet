@@ -109,7 +109,10 @@ fn line_name(current: Study, row: Size, style: Style) {
 // Shows the page of travelers that has the one who's being followed.
 fn traveler_times(app: App, current: Study) {
   outcomes = current.report.outcomes
-  if outcomes.is_empty() { ui.text("There are no travelers yet.", style: muted) }
+  if outcomes.is_empty() {
+    ui.text("There are no travelers yet. Press 3, and then a to add one.", style: muted)
+  }
+
   longest = outcomes.map(outcome => outcome.trip.seconds).max() else return ui.spacer()
   ui.with_size((_, rows) => {
     per_page = max(rows / 2, 1)

@@ -1,6 +1,8 @@
 // The screens that the arrangements can use.
 import extra/term_ui as ui
 import ./app { App }
+import ./edits
+import ./forms { ScreenForm }
 import ./widgets { muted, number, number_column, text_column }
 import ./words
 
@@ -13,7 +15,10 @@ const columns = [
 pub fn show(edit app: App) {
   whole = app.plan
   ui.panel("Screens", height: :fill, () => {
-    if whole.screens.is_empty() { return ui.text("There are no screens yet.", style: muted) }
+    if whole.screens.is_empty() {
+      return ui.text("There are no screens yet. Press a to add one.", style: muted)
+    }
+
     app.cursor.screen = ui.table_list(
       "screens",
       columns,
@@ -33,4 +38,13 @@ pub fn show(edit app: App) {
   widgets.details(() => if whole.screens.get(app.cursor.screen) is some(screen) {
     ui.text("{screen.name}: {words.duties(screen)}")
   })
+
+  if ui.is_pressed(:char('a')) { app.form = :screen(ScreenForm {}) }
+  if widgets.is_edit_pressed() and whole.screens.get(app.cursor.screen) is some(screen) {
+    app.form = :screen(ScreenForm.editing(app.cursor.screen, screen))
+  }
+
+  if ui.is_pressed(:char('d')) {
+    edits.remove_screen(edit app) catch refusal { app.refuse(refusal) }
+  }
 }

@@ -1,6 +1,8 @@
 // The sample travelers, and what each goes through in the current arrangement.
 import extra/term_ui as ui
 import ./app { App }
+import ./edits
+import ./forms { TravelerForm }
 import ./kiosk { Traveler }
 import ./report { Outcome }
 import ./study { Study }
@@ -21,7 +23,10 @@ pub fn show(edit app: App) {
   whole = app.plan
   current = app.study()
   ui.panel("Travelers", height: :fill, () => {
-    if whole.travelers.is_empty() { return ui.text("There are no travelers yet.", style: muted) }
+    if whole.travelers.is_empty() {
+      return ui.text("There are no travelers yet. Press a to add one.", style: muted)
+    }
+
     app.cursor.traveler = ui.table_list(
       "travelers",
       columns,
@@ -38,6 +43,15 @@ pub fn show(edit app: App) {
       ui.text("Asked again for {words.repeats(outcome, current.stops)}.", style: waste)
     }
   })
+
+  if ui.is_pressed(:char('a')) { app.form = :traveler(TravelerForm {}) }
+  if widgets.is_edit_pressed() and whole.travelers.get(app.cursor.traveler) is some(traveler) {
+    app.form = :traveler(TravelerForm.editing(app.cursor.traveler, traveler))
+  }
+
+  if ui.is_pressed(:char('d')) {
+    edits.remove_traveler(edit app) catch refusal { app.refuse(refusal) }
+  }
 }
 
 fn cell(traveler: Traveler, outcome: Outcome, current: Study, column: Size) {

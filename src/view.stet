@@ -3,6 +3,7 @@ import extra/term_ui as ui
 import extra/tui { Style }
 import ./app { App, Tab }
 import ./compare_tab
+import ./dialogs
 import ./outline_tab
 import ./screens_tab
 import ./travelers_tab
@@ -33,6 +34,7 @@ pub fn show(edit app: App) {
   if ui.is_pressed(:char('u')) { app.undo() }
   if ui.is_pressed(:char('U')) { app.redo() }
   if ui.is_pressed(:char('q')) { ui.quit() }
+  dialogs.show(edit app)
 }
 
 fn header(edit app: App) {
@@ -49,9 +51,16 @@ fn header(edit app: App) {
 }
 
 fn status_line(app: App) {
-  if app.notice is some(notice) {
+  if app.form is none and app.notice is some(notice) {
     return ui.text(notice.text, style: if notice.is_bad { bad } else { good })
   }
 
-  ui.label("J K < > move  d delete  t traveler  [ ] arrangement  u undo  q quit", style: muted)
+  ui.label("{tab_keys(app.tab)}  u undo  q quit", style: muted)
+}
+
+table tab_keys(tab: Tab) -> Str {
+  :outline   => "J K < > move  d delete  t traveler  [ ] arrangement"
+  :screens   => "a add  e edit  d delete"
+  :travelers => "a add  e edit  d delete  [ ] arrangement"
+  :compare   => "a add  c copy  e rename  d delete"
 }

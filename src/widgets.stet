@@ -40,3 +40,5 @@ fn cells_for(amount: F64, longest: F64, width: Size) -> Int {
 
 // The area below a list, which says more about the selected row.
 pub fn details(children: fn()) { ui.column(height: :fixed(3), padding: (1, 0), children) }
+
+pub fn is_edit_pressed() -> Bool { ui.is_pressed(:char('e')) or ui.is_pressed(:enter) }
