@@ -1,8 +1,8 @@
 // The changes that the user can make to a plan. Each acts on what's selected.
 import unicode
 import ./app { App }
-import ./forms { ArrangementForm, Form, ScreenForm, TravelerForm }
-import ./outline { Direction, Place, Step }
+import ./forms { ArrangementForm, BranchForm, Form, Picker, ScreenForm, TravelerForm }
+import ./outline { Branch, Direction, Place, Step }
 import ./plan { Arrangement, Refusal }
 
 // Changes the current outline, and selects the line at the place that `apply` returns.
@@ -10,8 +10,37 @@ fn change_outline(edit state: App, apply: fn(edit List<Step>) -> Place fails Ref
   current = state.cursor.arrangement
   var selected: Place = []
   state.change((edit draft) => { selected = apply(edit draft.arrangements[current].steps) })
-  if state.study().lines.find_where(line => line.place == selected) is some(row) {
+  select_place(edit state, selected)
+}
+
+fn select_place(edit state: App, place: Place) {
+  if state.study().lines.find_where(line => line.place == place) is some(row) {
     state.cursor.line = row
+  }
+}
+
+fn place_for_new_step(state: App) -> Place {
+  if state.line() is some(line) { line.place_below() } else { [0] }
+}
+
+fn add_step(edit state: App, step: Step) {
+  place = place_for_new_step(state)
+  change_outline(edit state, (edit steps) => {
+    outline.insert(edit steps, place, step)
+    place
+  })
+}
+
+// Opens the form for the selected branch or screen.
+pub fn edit_line(edit state: App) {
+  line = state.line() else return
+  state.form = match line.entry {
+    :branch(condition) => :branch(BranchForm.editing(condition))
+    :screen(name) => {
+      at = state.plan.screens.find_where(screen => screen.name == name)
+        else panic("a plan lists the screens that it uses")
+      :screen(ScreenForm.editing(at, state.plan.screens[at]))
+    }
   }
 }
 
@@ -62,14 +91,40 @@ pub fn submit(edit state: App, form: Form) {
     :screen(screen) => save_screen(edit state, screen)
     :traveler(traveler) => save_traveler(edit state, traveler)
     :arrangement(arrangement) => name_arrangement(edit state, arrangement)
+    :branch(branch) => save_branch(edit state, branch)
+    :picker(picker) => return pick_screen(edit state, picker)
   }
 
   state.form = none
 }
 
+fn pick_screen(edit state: App, picker: Picker) {
+  if picker.matches(state.plan.screens).get(picker.selected) is some(name) {
+    add_step(edit state, :screen(name))
+    state.form = none
+  } else {
+    state.form = :screen(ScreenForm { name: picker.search, is_for_outline: true })
+  }
+}
+
+fn save_branch(edit state: App, form: BranchForm) {
+  when = form.to_condition()
+  if form.is_new { return add_step(edit state, :branch(Branch { when })) }
+  line = state.line() else panic("a branch is selected while it's edited")
+  change_outline(edit state, (edit steps) => {
+    outline.set_condition(edit steps, line.place, when)
+    line.place
+  })
+}
+
 fn save_screen(edit state: App, form: ScreenForm) {
   screen = form.to_screen()
+  (current, place) = (state.cursor.arrangement, place_for_new_step(state))
   state.change((edit draft) => {
+    if form.is_for_outline {
+      outline.insert(edit draft.arrangements[current].steps, place, :screen(screen.name))
+    }
+
     at = form.replaces else return draft.screens.push(screen)
     for edit arrangement in draft.arrangements {
       outline.rename_screen(edit arrangement.steps, draft.screens[at].name, screen.name)
@@ -79,6 +134,7 @@ fn save_screen(edit state: App, form: ScreenForm) {
   })
 
   state.cursor.screen = form.replaces else (state.plan.screens.size - 1)
+  if form.is_for_outline { select_place(edit state, place) }
 }
 
 pub fn remove_screen(edit state: App) {

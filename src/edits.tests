@@ -1,4 +1,5 @@
 import ./driver { after_keys, clear_field, down, escape, picture }
+import ./fixtures { if_has, step }
 import ./kiosk { Screen, Traveler }
 import ./plan { Plan }
 
@@ -95,4 +96,34 @@ test "arrangements are copied, added and renamed, and the last can't be deleted"
   expect after_keys("4aNew\r").study().lines.is_empty()
   expect after_keys("4e!\r").arrangement().name == "Today!"
   expect picture(after_keys("4ddd")).contains("A plan needs at least one arrangement.")
+}
+
+test "a plan is built from nothing, in the outline" {
+  state = after_keys("aHello\r\t5\rbBags\raTags\r\t10\rahel\r<", Plan {})
+  expect state.plan.screens.map(screen => screen.name) == ["Hello", "Tags"]
+  expect state.arrangement().steps == [step("Hello"), if_has("bags", [step("Tags")]), step("Hello")]
+}
+
+test "the picker prefers an exact match, and the arrows choose another" {
+  start = Plan {
+    screens: [Screen { name: "Seat map", seconds: 1 }, Screen { name: "Seat", seconds: 1 }],
+  }
+
+  expect after_keys("aseat\r", start).arrangement().steps == [step("Seat")]
+  expect after_keys("aseat{down}\r", start).arrangement().steps == [step("Seat map")]
+}
+
+test "a screen that's made in the outline is undone in one step" {
+  expect after_keys("aSign\r\t5\ru").plan.value == Plan.sample()
+}
+
+test "a branch is turned round, and keeps its steps" {
+  state = after_keys(down.repeat(6) + "e\t \r")
+  expect state.line()?.entry == :branch(:lacks("bags")) and state.study().lines.size == 18
+  expect picture(state).contains("✗ 2 problems")
+  expect picture(after_keys("b\r")).contains("Every trait needs a name.")
+}
+
+test "e in the outline edits the screen on that line" {
+  expect after_keys("]{down}e!\r").plan.screens[12].name == "Check booking!"
 }

@@ -1,10 +1,15 @@
 // What's typed into a dialog, and how it becomes a part of the plan.
 import unicode
-import ./kiosk { Screen, Traveler }
+import ./kiosk { Condition, Screen, Traveler }
 import ./plan { Refusal }
 
-// A form's `replaces` is the position of what's being edited, or none for something new.
-pub type Form = screen(ScreenForm) | traveler(TravelerForm) | arrangement(ArrangementForm)
+// In a screen's or a traveler's form, `replaces` is the position of the one that's being edited.
+pub type Form =
+  | screen(ScreenForm)
+  | traveler(TravelerForm)
+  | arrangement(ArrangementForm)
+  | branch(BranchForm)
+  | picker(Picker)
 
 pub data ScreenForm {
   replaces: Size? = none,
@@ -14,6 +19,8 @@ pub data ScreenForm {
   collects: Text = "",
   turns_away: Text = "",
   prints: Bool = false,
+  // The new screen also goes into the outline.
+  is_for_outline: Bool = false,
 }
 
 pub fn ScreenForm.editing(position: Size, screen: Screen) -> ScreenForm {
@@ -67,6 +74,27 @@ pub fn TravelerForm.to_traveler(self) -> Traveler {
 pub type Naming = add | duplicate | rename
 
 pub data ArrangementForm { purpose: Naming, name: Text = "" }
+
+// One that isn't new changes the selected branch.
+pub data BranchForm { is_new: Bool, subject: Text = "", is_without: Bool = false }
+
+pub fn BranchForm.editing(condition: Condition) -> BranchForm {
+  BranchForm { is_new: false, subject: condition.subject(), is_without: condition is :lacks(_) }
+}
+
+pub fn BranchForm.to_condition(self) -> Condition {
+  name = unicode.name_key(@subject)
+  if @is_without { :lacks(name) } else { :has(name) }
+}
+
+// Chooses a screen to put in the outline. The row below the last match makes a new screen.
+pub data Picker { search: Text = "", selected: Size = 0 }
+
+pub fn Picker.matches(self, screens: [Screen]) -> List<Text> {
+  wanted = unicode.name_key(@search)
+  names = screens.map(screen => screen.name).filter(name => unicode.name_key(name).contains(wanted))
+  names.sorted_by(name => unicode.name_key(name) != wanted)  // An exact match comes first.
+}
 
 fn whole_number(typed: Str, label: Str) -> u32 {
   if unicode.trim(typed).to_int() is some(number) and u32.of(number) is some(fitting) {

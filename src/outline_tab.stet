@@ -3,6 +3,7 @@ import extra/term_ui as ui
 import extra/tui { Key, Run, Style }
 import ./app { App }
 import ./edits
+import ./forms { BranchForm, Picker }
 import ./outline { Direction }
 import ./study { Study }
 import ./widgets { bad, muted, number, number_column, plain, text_column, waste }
@@ -34,6 +35,9 @@ fn handle_keys(edit app: App) {
     }
   }
 
+  if ui.is_pressed(:char('a')) { app.form = :picker(Picker {}) }
+  if ui.is_pressed(:char('b')) { app.form = :branch(BranchForm { is_new: true }) }
+  if widgets.is_edit_pressed() { edits.edit_line(edit app) }
   if ui.is_pressed(:char('d')) { edits.remove_line(edit app) }
   if ui.is_pressed(:char('n')) { edits.select_next_problem(edit app) }
   if ui.is_pressed(:char('t')) { app.cycle_traveler(1) }
@@ -54,7 +58,7 @@ fn title(app: App) -> Text {
 
 fn line_list(edit app: App, current: Study) {
   if current.lines.is_empty() {
-    ui.text("This outline is empty.", style: muted)
+    ui.text("This outline is empty. Press a to add a screen, or b to add a branch.", style: muted)
     return ui.spacer()
   }
 

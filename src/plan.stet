@@ -34,6 +34,18 @@ pub fn Plan.sample() -> Plan {
   Plan.from_json(sample_json) catch _ { panic("the sample is valid") }
 }
 
+// Every trait that a traveler has or a check looks for.
+pub fn Plan.traits(self) -> List<Text> {
+  mentioned = @travelers.flat_map(traveler => traveler.traits)
+    + @screens.flat_map(screen => screen.turns_away)
+  Set.of(mentioned).keys()
+}
+
+// Every fact that a screen collects.
+pub fn Plan.facts(self) -> List<Text> {
+  Set.of(@screens.flat_map(screen => screen.collects)).keys()
+}
+
 // Fails unless every name is usable, and every screen that an arrangement uses is listed.
 pub fn Plan.validate(self) {
   validate_names("screen", @screens.map(screen => screen.name))

@@ -59,7 +59,7 @@ fn status_line(app: App) {
 }
 
 table tab_keys(tab: Tab) -> Str {
-  :outline   => "J K < > move  d delete  t traveler  [ ] arrangement"
+  :outline   => "a screen  b branch  J K < > move  e edit  d delete"
   :screens   => "a add  e edit  d delete"
   :travelers => "a add  e edit  d delete  [ ] arrangement"
   :compare   => "a add  c copy  e rename  d delete"
