@@ -19,6 +19,11 @@ pub data Snapshot { plan: Frozen<Plan>, tab: Tab, cursor: Cursor }
 
 pub data Notice { text: Text, is_bad: Bool = false }
 
+pub type SaveTrouble = changed_by_another | failed(Text)
+
+// Something that the user asked for, which main has to do because it touches a file.
+pub type Request = overwrite_plan
+
 // The whole state is copied at each key, so the large parts are frozen.
 pub data App {
   plan: Frozen<Plan>,
@@ -28,6 +33,9 @@ pub data App {
   cursor: Cursor = Cursor {},
   past: List<Snapshot> = [],
   future: List<Snapshot> = [],
+  is_saved: Bool = true,
+  save_trouble: SaveTrouble? = none,
+  request: Request? = none,
   form: Form? = none,
   // This is shown until the next key.
   notice: Notice? = none,
@@ -83,6 +91,7 @@ fn App.restore(edit self, snapshot: Snapshot) {
 fn App.adopt(edit self, take version: Frozen<Plan>) {
   @studies = study_all(version)
   @plan = version
+  @is_saved = false
   @keep_cursor_in_lists()
 }
 

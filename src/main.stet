@@ -1,6 +1,6 @@
 // kioskflow FILE
 //
-// Shows the plan in FILE on the terminal until the user quits.
+// Edits the plan in FILE on the terminal, and saves it as it changes.
 import cli
 import io
 import screen_io { ScreenIo }
@@ -8,22 +8,52 @@ import system
 import terminal
 import extra/term_ui as ui
 import ./app { App }
-import ./plan { Plan, Refusal }
+import ./plan { Plan }
+import ./plan_file { PlanFile }
 import ./view
 
 // Arranges an airport kiosk's check-in screens, and shows how long each kind of traveler spends.
-data Options { file: cli.File }
+data Options {
+  file: cli.File,
+  sample: Bool,  // if FILE doesn't exist, start with a sample airport
+}
 
 Options is cli.Cli { file as "FILE" }
 
 // How long the program has to finish after a signal such as SIGTERM.
 const time_to_stop = 5s
+const save_interval = 250ms
+
+type State { app: App, file: PlanFile }
+
+fn State.save(edit self, path: Path) {
+  @file.save(path, @app.plan)
+  @app.is_saved = true
+  @app.save_trouble = none
+}
+
+// The work goes on after a failure, and the save is tried again.
+fn State.autosave(edit self, path: Path) {
+  if not @app.is_saved and ui.every("save", save_interval) {
+    @save(path) catch e {
+      @app.save_trouble = if e.reason is :changed { :changed_by_another } else { :failed("{e}") }
+    }
+  }
+}
+
+fn State.do_request(edit self, path: Path) {
+  match @app.request.take() else return {
+    :overwrite_plan => @file.allow_overwrite(path) catch e { @app.save_trouble = :failed("{e}") }
+  }
+}
 
 // Takes over the terminal, runs the view until it ends, and then puts the terminal back.
-fn run_on_screen(edit app: App) -> ui.Ending {
+fn run_on_screen(edit state: State, options: Options) -> ui.Ending {
   (ending, received) = terminal.full_screen(time_to_stop, screen => with ScreenIo = screen.io() {
-    ui.run(edit app, (edit draft, edit provider) => with ui.View = edit provider {
-      view.show(edit draft)
+    ui.run(edit state, (edit draft, edit provider) => with ui.View = edit provider {
+      view.show(edit draft.app)
+      draft.do_request(options.file.path())
+      draft.autosave(options.file.path())
     })
   })
 
@@ -32,23 +62,42 @@ fn run_on_screen(edit app: App) -> ui.Ending {
   ending
 }
 
-fn load(path: Path) -> Plan {
-  Plan.from_json(io.read(path) catch e { fail Refusal { reason: "{e}" } })
+fn start(options: Options) -> State {
+  (file, found) = plan_file.open(options.file.path())
+  if found is none and options.sample {
+    return State { app: App { ..App.new(Plan.sample()), is_saved: false }, file }
+  }
+
+  State { app: App.new(found else Plan {}), file }
+}
+
+// Returns false if the plan couldn't be saved, and was printed instead.
+fn save_or_print(edit state: State, path: Path) -> Bool {
+  if state.app.is_saved { return true }
+  state.save(path) catch e {
+    Console.print(state.app.plan.to_json())
+    Log.line("kioskflow: can't save the plan, so it's printed above: {e}")
+    return false
+  }
+
+  true
 }
 
 fn main() -> u8 {
   options = cli.read<Options>("kioskflow") catch e { return cli.report(e) }
-  loaded = load(options.file.path()) catch e {
+  var state = start(options) catch e {
     return io.report(1, "kioskflow: can't open the plan: {system.unquoted_line(e.reason)}")
   }
 
-  var app = App.new(loaded)
-  ending = run_on_screen(edit app) catch e {
-    return io.report(1, "kioskflow: can't use the terminal: {e}")
+  ending: ui.Ending? = run_on_screen(edit state, options) catch e {
+    Log.line("kioskflow: can't use the terminal: {e}")
+    none
   }
 
+  if not save_or_print(edit state, options.file.path()) { return 1 }
   match ending {
-    :quit => 0
-    :interrupted => 130  // as a shell reports Ctrl-C
+    some(:quit) => 0
+    some(:interrupted) => 130  // as a shell reports Ctrl-C
+    none => 1
   }
 }

@@ -1,52 +1,130 @@
-// These tests run the real main on a fake terminal. Time is simulated, so waiting takes no time.
-import sockets { FakeSignals }
-import system { FakeDisk, FakeEnv, FakeLog, FakeStdin, FakeStdout }
-import unix { FakeTerminal }
-
-fn disk_with_plan() -> FakeDisk {
-  var disk = FakeDisk.new()
-  disk.files["plan.json"] = copy `{"screens":[{"name":"Welcome","seconds":5}]}`.bytes
-  disk
+// These tests run the real main on a simulated machine, with a terminal and a disk.
+import extra/tui
+import server/scenarios {
+  HostProcess, becomes_true, main_host, read_file, run_command, start_command, write_file,
 }
 
-with Env = FakeEnv { vars: Map(), arguments: ["plan.json"] },
-  Fs, Disk, FileInfo, FileControl = disk_with_plan(),
-  Log = FakeLog.new(),
-  Signals = FakeSignals.new(),
-  Stdin = FakeStdin { input: [], stays_open: true },
-  Stdout, Console = FakeStdout.new(),
-  Terminal = FakeTerminal.new()
+const leave_full_screen = "\x1b[?1049l"
 
-test "q quits, and the terminal is put back" {
-  // If the q were lost, the program would rightly keep running.
-  run_as_written()
-  Stdin.after(1s, "2")
-  Stdin.after(2s, "q")
-  expect main() == 0 and Terminal.mode is :normal
-  expect Stdout.out.contains("Welcome")
+fn screen(process: HostProcess) -> Text {
+  var pane = tui.Pane.new(80, 24, 0)
+  _ = pane.push(process.terminal_output().bytes)
+  pane.frame(0).text()
 }
 
-test "Ctrl-C isn't a success" {
-  run_as_written()
-  Stdin.after(1s, "\x03")
-  expect main() == 130
+// Types the keys, and waits for the screen to show the text.
+fn press(process: HostProcess, keys: Str, expected: Str) {
+  process.type_text(keys)
+  expect becomes_true(2s, () => screen(process).contains(expected))
 }
 
-test "the terminal is put back after SIGTERM" {
-  run_as_written()  // If the signal were lost, the program would rightly keep running.
-  Signals.after(1s, :term)
-  _ = main()
-  expect Terminal.mode is :normal and Signals.exit_signal == :term
+fn launch(arguments: Str) -> HostProcess {
+  process = start_command(arguments, has_terminal: true)
+  press(process, "", "Outline")
+  process
 }
 
-test "it says so if there's no terminal" {
-  Terminal.attached = false
-  expect main() == 1 and Log.lines.any(line => line.contains("can't use the terminal"))
+fn saved_travelers() -> List<Text> {
+  Plan.from_json(read_file("plan.json") else return []).travelers.map(traveler => traveler.name)
 }
 
-test "a file that isn't a plan is reported, and left alone" {
-  run_as_written()
-  Fs.files["plan.json"] = copy "shopping list".bytes
-  expect main() == 1 and Fs.files["plan.json"] == "shopping list"
-  expect Log.lines.any(line => line.contains("can't open the plan"))
+test "a change is saved by itself, and is there the next time" with scenarios {
+  scenarios.run(main, autostart: false, () => {
+    first = launch("plan.json")
+    press(first, "3aAnn\t1\r", "finishes")
+    expect becomes_true(1s, () => saved_travelers() == ["Ann"])
+    first.signal(:kill)
+
+    second = launch("plan.json --sample")
+    press(second, "", "following Ann")
+    second.type_text("q")
+    expect second.wait_for_exit(1s) == 0
+  })
+}
+
+test "the last change is saved and the terminal is put back after q, Ctrl-C or SIGTERM"
+    with scenarios {
+  way = each(0..3)
+  scenarios.run(main, autostart: false, () => {
+    process = launch("plan.json")
+    press(process, "3aAnn\t1\r", "finishes")
+    if way == 2 { process.signal(:term) } else { process.type_text(["q", "\x03"][way]) }
+    expect process.wait_for_exit(6s) == [0, 130, 143][way]
+    expect saved_travelers() == ["Ann"] and process.terminal_output().contains(leave_full_screen)
+  })
+}
+
+test "a new file is made only when there's something to put in it" with scenarios {
+  scenarios.run(main, autostart: false, () => {
+    for arguments in ["plan.json", "plan.json --sample"] {
+      expect read_file("plan.json") is none
+      process = launch(arguments)
+      process.type_text("q")
+      expect process.wait_for_exit(1s) == 0
+    }
+
+    expect saved_travelers().size == 8
+  })
+}
+
+test "of two people who edit at once, one is saved and the other is told" with scenarios {
+  scenarios.run(main, autostart: false, () => {
+    both = [launch("plan.json"), launch("plan.json")]
+    both[0].type_text("3aAnn\t1\r")
+    both[1].type_text("3aBob\t1\r")
+    expect becomes_true(2s, () => both.any(process => screen(process).contains("someone else")))
+    (loser, lost, kept) = if screen(both[0]).contains("someone else") {
+      (0, "Ann", "Bob")
+    } else {
+      (1, "Bob", "Ann")
+    }
+
+    expect saved_travelers() == [kept]
+
+    both[loser].type_text("W")
+    expect becomes_true(
+      2s,
+      () => saved_travelers() == [lost] and not screen(both[loser]).contains("Not saved"),
+    )
+  })
+}
+
+test "a plan that can't be saved is printed at the end" with scenarios {
+  scenarios.run(main, autostart: false, () => {
+    process = launch("plan.json")
+    write_file("plan.json", `{}`)
+    press(process, "3aAnn\t1\r", "Not saved")
+    process.type_text("q")
+    expect process.wait_for_exit(1s) == 1 and read_file("plan.json") == `{}`
+    expect process.terminal_output().contains(`"name": "Ann"`)
+  })
+}
+
+test "saving resumes when a full disk has room again" with scenarios {
+  scenarios.run(main, autostart: false, () => {
+    process = launch("plan.json")
+    main_host().edit_disk(disk => disk.free_bytes = 0)
+    press(process, "3aAnn\t1\r", "Not saved")
+    main_host().edit_disk(disk => disk.free_bytes = 1 << 20)
+    expect becomes_true(
+      2s,
+      () => saved_travelers() == ["Ann"] and not screen(process).contains("Not saved"),
+    )
+  })
+}
+
+test "a file that isn't a plan is reported, and left alone" with scenarios {
+  scenarios.run(main, autostart: false, () => {
+    write_file("plan.json", "shopping list")
+    result = run_command("plan.json --sample")
+    expect result.exit_code == 1 and result.stderr.contains("can't open the plan")
+    expect read_file("plan.json") == "shopping list"
+  })
+}
+
+test "it says so if there's no terminal" with scenarios {
+  scenarios.run(main, autostart: false, () => {
+    result = run_command("plan.json")
+    expect result.exit_code == 1 and result.stderr.contains("can't use the terminal")
+  })
 }

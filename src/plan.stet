@@ -27,6 +27,10 @@ pub fn Plan.from_json(source: [u8]) -> Plan {
   plan
 }
 
+pub fn Plan.to_json(self) -> Text {
+  json.pretty(json.encode_deep(self) catch _ { panic("a valid plan isn't too deep") }) + "\n"
+}
+
 const sample_json: [u8] = embed "sample.json"
 
 // A small airport, to try the program on.
@@ -46,8 +50,13 @@ pub fn Plan.facts(self) -> List<Text> {
   Set.of(@screens.flat_map(screen => screen.collects)).keys()
 }
 
-// Fails unless every name is usable, and every screen that an arrangement uses is listed.
+// Fails unless the plan can be saved, every name is usable, and every screen that an arrangement
+// uses is listed.
 pub fn Plan.validate(self) {
+  _ = json.encode_deep(self) catch _ {
+    fail Refusal { reason: "Branches nested that deeply can't be saved." }
+  }
+
   validate_names("screen", @screens.map(screen => screen.name))
   for screen in @screens {
     validate_tags("fact", screen.needs)

@@ -1,3 +1,6 @@
+import ./fixtures { if_has, step }
+import ./model { Stroke, TravelerSketch }
+
 // Returns why the text isn't a plan, or "" if it is one.
 fn complaint(source: Str) -> Text {
   _ = Plan.from_json(source) catch e { return e.reason }
@@ -41,4 +44,33 @@ test "an arrangement uses only listed screens, however deep" {
 test "there is always an arrangement" {
   expect Plan.from_json(`{}`).arrangements.size == 1
   expect complaint(`{"arrangements":[]}`) == "A plan needs at least one arrangement."
+}
+
+test "a plan reads back as it was saved" (strokes: List<Stroke>, sketches: List<TravelerSketch>) {
+  built = model.build(strokes)
+  written = Plan {
+    screens: built.screens,
+    travelers: model.travelers_from(sketches),
+    arrangements: [Arrangement { name: "A", steps: built.steps }],
+  }
+
+  written.validate() catch e {
+    expect e.reason.contains("nested that deeply")
+    return
+  }
+
+  expect Plan.from_json(written.to_json()) == written
+}
+
+test "the deepest plan that's valid can be read back" {
+  var deep = Plan { screens: [Screen { name: "A", seconds: 1 }] }, depth = 0
+  deep.arrangements[0].steps = [step("A")]
+  loop {
+    deep.validate() catch _ { break }
+    expect Plan.from_json(deep.to_json()) == deep
+    deep.arrangements[0].steps = [if_has("bags", deep.arrangements[0].steps)]
+    depth += 1
+  }
+
+  expect depth == 128
 }

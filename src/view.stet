@@ -17,6 +17,7 @@ pub fn show(edit app: App) {
   })
 
   header(edit app)
+  save_warning(edit app)
   match app.tab {
     :outline => outline_tab.show(edit app)
     :screens => screens_tab.show(edit app)
@@ -48,6 +49,19 @@ fn header(edit app: App) {
     count = app.study().problems.size
     ui.label(" {words.verdict(count)} ", style: if count == 0 { good } else { bad })
   })
+}
+
+fn save_warning(edit app: App) {
+  match app.save_trouble else return {
+    :failed(reason) => ui.text("Not saved: {reason}", style: bad)
+    :changed_by_another => {
+      ui.text(
+        "Not saved: someone else changed the file. Press W to overwrite their changes.",
+        style: bad,
+      )
+      if ui.is_pressed(:char('W')) { app.request = :overwrite_plan }
+    }
+  }
 }
 
 fn status_line(app: App) {
