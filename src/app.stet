@@ -22,7 +22,7 @@ pub data Notice { text: Text, is_bad: Bool = false }
 pub type SaveTrouble = changed_by_another | failed(Text)
 
 // Something that the user asked for, which main has to do because it touches a file.
-pub type Request = overwrite_plan
+pub type Request = overwrite_plan | export(may_replace: Bool)
 
 // The whole state is copied at each key, so the large parts are frozen.
 pub data App {
@@ -37,6 +37,8 @@ pub data App {
   save_trouble: SaveTrouble? = none,
   request: Request? = none,
   form: Form? = none,
+  // The name of a file that an export would replace, while the user is asked about that.
+  export_conflict: Text? = none,
   // This is shown until the next key.
   notice: Notice? = none,
 }

@@ -1,4 +1,4 @@
-// The dialogs in which the user fills in a form.
+// The dialogs: forms to fill in, and questions.
 import extra/term_ui as ui
 import ./app { App }
 import ./edits
@@ -6,7 +6,20 @@ import ./forms { BranchForm, Form, Picker, ScreenForm, TravelerForm }
 import ./plan { Plan }
 import ./widgets { bad, muted }
 
-pub fn show(edit app: App) {
+pub fn show_export_conflict(edit app: App) {
+  name = copy (app.export_conflict else return)
+  ui.dialog("replace", "Export", () => {
+    ui.text("{name} already exists. Replace it?")
+    ui.label("y replace  n keep", style: muted)
+    if ui.is_pressed(:char('y')) {
+      (app.export_conflict, app.request) = (none, :export(may_replace: true))
+    }
+
+    if ui.is_pressed(:char('n')) or ui.is_pressed(:escape) { app.export_conflict = none }
+  })
+}
+
+pub fn show_form(edit app: App) {
   var form = copy (app.form else return)
   var is_submitted = false, is_canceled = false
   heading = title(form)

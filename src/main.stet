@@ -8,17 +8,19 @@ import system
 import terminal
 import extra/term_ui as ui
 import ./app { App }
-import ./plan { Plan }
+import ./export
+import ./plan { Plan, Refusal }
 import ./plan_file { PlanFile }
 import ./view
 
 // Arranges an airport kiosk's check-in screens, and shows how long each kind of traveler spends.
 data Options {
   file: cli.File,
-  sample: Bool,  // if FILE doesn't exist, start with a sample airport
+  sample: Bool,       // if FILE doesn't exist, start with a sample airport
+  export: cli.File?,  // where x writes the flow (default: flow.md)
 }
 
-Options is cli.Cli { file as "FILE" }
+Options is cli.Cli { file as "FILE", export as "--export OUT" }
 
 // How long the program has to finish after a signal such as SIGTERM.
 const time_to_stop = 5s
@@ -41,10 +43,40 @@ fn State.autosave(edit self, path: Path) {
   }
 }
 
-fn State.do_request(edit self, path: Path) {
+fn State.do_request(edit self, options: Options) {
   match @app.request.take() else return {
-    :overwrite_plan => @file.allow_overwrite(path) catch e { @app.save_trouble = :failed("{e}") }
+    :overwrite_plan => @file.allow_overwrite(options.file.path()) catch e {
+      @app.save_trouble = :failed("{e}")
+    }
+    :export(may_replace) => export_flow(edit @app, options, may_replace) catch e {
+      @app.refuse(match e {
+        Refusal(refusal) => refusal
+        io.Error(error) => Refusal { reason: "Not exported: {error}" }
+      })
+    }
   }
+}
+
+fn export_flow(edit state: App, options: Options, may_replace: Bool) {
+  path: Path = if options.export is some(file) { file.path() } else { "flow.md" }
+  document = export.document(state.plan, state.arrangement()) else fail Refusal {
+    reason: "Not exported: it breaks a rule. Press n in the outline to see where.",
+  }
+
+  if io.is_same_file(path, options.file.path()) {
+    fail Refusal { reason: "Not exported: that would replace the plan itself." }
+  }
+
+  if may_replace {
+    io.save(path, document)
+  } else {
+    io.save_new(path, document) catch io.Error { reason: :exists, .. } {
+      state.export_conflict = path.display()
+      return
+    }
+  }
+
+  state.tell("Exported to {path.display()}.")
 }
 
 // Takes over the terminal, runs the view until it ends, and then puts the terminal back.
@@ -52,7 +84,7 @@ fn run_on_screen(edit state: State, options: Options) -> ui.Ending {
   (ending, received) = terminal.full_screen(time_to_stop, screen => with ScreenIo = screen.io() {
     ui.run(edit state, (edit draft, edit provider) => with ui.View = edit provider {
       view.show(edit draft.app)
-      draft.do_request(options.file.path())
+      draft.do_request(options)
       draft.autosave(options.file.path())
     })
   })

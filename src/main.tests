@@ -128,3 +128,34 @@ test "it says so if there's no terminal" with scenarios {
     expect result.exit_code == 1 and result.stderr.contains("can't use the terminal")
   })
 }
+
+test "x exports a valid arrangement, and asks before replacing a file" with scenarios {
+  scenarios.run(main, autostart: false, () => {
+    process = launch("plan.json --sample")
+    press(process, "x", "Exported to flow.md")
+    press(process, "]x", "flow.md already exists")
+    press(process, "n3", "Weight")
+    expect read_file("flow.md")?.starts_with("# Today") == true
+    press(process, "xy", "Exported to flow.md")
+    expect read_file("flow.md")?.starts_with("# Checks first") == true
+  })
+}
+
+test "an arrangement that breaks a rule isn't exported" with scenarios {
+  scenarios.run(main, autostart: false, () => {
+    process = launch("plan.json --sample --export out.md")
+    press(process, "Jx", "it breaks a rule")
+    expect read_file("out.md") is none
+    press(process, "ux", "Exported to out.md")
+  })
+}
+
+test "an export never replaces the plan, and one that fails says why" with scenarios {
+  scenarios.run(main, autostart: false, () => {
+    write_file("plan.json", `{}`)
+    press(launch("plan.json --export ./plan.json"), "xy", "Outline")
+    press(launch("plan.json --export ./plan.json"), "x", "would replace the plan itself")
+    press(launch("plan.json --export missing/out.md"), "x", "no such file or folder")
+    expect read_file("plan.json") == `{}`
+  })
+}

@@ -40,9 +40,7 @@ pub spec fn is_harmed(stops: [Stop], who: [Condition]) -> Bool {
 }
 
 pub fn find_problems(stops: [Stop]) -> List<Problem> {
-  claim if result.is_empty() {
-    every traits: List<Text> { keeps_rules(shown(stops, traits)) }
-  }
+  claim result.is_empty() == every traits: List<Text> { keeps_rules(shown(stops, traits)) }
 
   claim every problem in result { is_harmed(stops, problem.who) }
 
@@ -68,6 +66,12 @@ pub fn find_problems(stops: [Stop]) -> List<Problem> {
       ready_at_each_stop(stops, traits)
       safe_at_each_stop(stops, traits)
     }
+  }
+
+  prove if not problems.is_empty() {
+    any traits: List<Text> { not keeps_rules(shown(stops, traits)) }
+  } by {
+    someone_meets(problems[0].who)
   }
 
   problems

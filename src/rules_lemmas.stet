@@ -34,3 +34,16 @@ proof fn safe_at_each_stop(stops: [Stop], traits: [Text]) {
   claim prints_after_checks(shown(stops, traits))
     == every at in 0..stops.size { is_safe_at(stops, at, traits) }
 }
+
+// The traveler who has just the traits that the conditions ask for meets them all.
+proof fn someone_meets(who: List<Condition>) {
+  require is_possible(who)
+  claim any traits: List<Text> { meets_all(who, traits) }
+
+  prove meets_all(
+    who,
+    who.filter(condition => condition is :has(_)).map(condition => match condition {
+      :has(name) | :lacks(name) => name
+    }),
+  )
+}

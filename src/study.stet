@@ -1,9 +1,9 @@
 // All that's worked out about one arrangement, so that drawing it computes nothing.
-import ./flow { Stop }
+import ./flow { Stop, route }
 import ./outline { Line, Place }
 import ./plan { Arrangement, Plan }
 import ./report { Report }
-import ./rules { Problem }
+import ./rules { Problem, keeps_rules }
 
 pub data Study {
   lines: List<Line>,
@@ -17,6 +17,10 @@ pub data Study {
 }
 
 pub fn Study.new(whole: Plan, arrangement: Arrangement) -> Study {
+  // An arrangement has problems exactly when some route breaks a rule.
+  claim result.problems.is_empty()
+    == every traits: List<Text> { keeps_rules(route(whole.screens, arrangement.steps, traits)) }
+
   lines = outline.lines(arrangement.steps)
   stops = flow.lay_out(whole.screens, arrangement.steps)
   var stop_at = Map<Place, Size>()

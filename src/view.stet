@@ -34,8 +34,10 @@ pub fn show(edit app: App) {
   if ui.is_pressed(:char(']')) { app.cycle_arrangement(1) }
   if ui.is_pressed(:char('u')) { app.undo() }
   if ui.is_pressed(:char('U')) { app.redo() }
+  if ui.is_pressed(:char('x')) { app.request = :export(may_replace: false) }
   if ui.is_pressed(:char('q')) { ui.quit() }
-  dialogs.show(edit app)
+  dialogs.show_form(edit app)
+  dialogs.show_export_conflict(edit app)
 }
 
 fn header(edit app: App) {
@@ -69,7 +71,7 @@ fn status_line(app: App) {
     return ui.text(notice.text, style: if notice.is_bad { bad } else { good })
   }
 
-  ui.label("{tab_keys(app.tab)}  u undo  q quit", style: muted)
+  ui.label("{tab_keys(app.tab)}  u undo  x export  q quit", style: muted)
 }
 
 table tab_keys(tab: Tab) -> Str {
