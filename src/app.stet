@@ -36,6 +36,7 @@ pub data App {
   is_saved: Bool = true,
   save_trouble: SaveTrouble? = none,
   request: Request? = none,
+  is_help_open: Bool = false,
   form: Form? = none,
   // The name of a file that an export would replace, while the user is asked about that.
   export_conflict: Text? = none,

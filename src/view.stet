@@ -4,6 +4,7 @@ import extra/tui { Style }
 import ./app { App, Tab }
 import ./compare_tab
 import ./dialogs
+import ./help
 import ./outline_tab
 import ./screens_tab
 import ./travelers_tab
@@ -35,7 +36,9 @@ pub fn show(edit app: App) {
   if ui.is_pressed(:char('u')) { app.undo() }
   if ui.is_pressed(:char('U')) { app.redo() }
   if ui.is_pressed(:char('x')) { app.request = :export(may_replace: false) }
+  if ui.is_pressed(:char('?')) { app.is_help_open = true }
   if ui.is_pressed(:char('q')) { ui.quit() }
+  help.show(edit app)
   dialogs.show_form(edit app)
   dialogs.show_export_conflict(edit app)
 }
@@ -71,11 +74,11 @@ fn status_line(app: App) {
     return ui.text(notice.text, style: if notice.is_bad { bad } else { good })
   }
 
-  ui.label("{tab_keys(app.tab)}  u undo  x export  q quit", style: muted)
+  ui.label("{tab_keys(app.tab)}  u undo  x export  ? keys  q quit", style: muted)
 }
 
 table tab_keys(tab: Tab) -> Str {
-  :outline   => "a screen  b branch  J K < > move  e edit  d delete"
+  :outline   => "a screen  b branch  J K < > move  d delete"
   :screens   => "a add  e edit  d delete"
   :travelers => "a add  e edit  d delete  [ ] arrangement"
   :compare   => "a add  c copy  e rename  d delete"

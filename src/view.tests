@@ -1,4 +1,5 @@
-import ./driver { after_keys, down, picture }
+import ./driver { after_keys, down, escape, picture, render }
+import ./plan { Plan }
 
 test "the outline shows each screen's time, who sees it, and the followed traveler's clock" {
   shown = picture(after_keys(""))
@@ -32,4 +33,67 @@ test "arrangements are compared, and the selected one becomes current" {
   expect state.arrangement().name == "Checks first"
   expect picture(state).contains("Today ✓ valid 137.7 s 18.6 s 1.7 12%")
   expect picture(state).contains("Checks first ✓ valid 123.1 s 4.0 s 1.2 12%")
+}
+
+test "? lists the keys" {
+  expect picture(after_keys("?")).contains("u U undo or redo")
+  expect not after_keys("?" + escape).is_help_open
+}
+
+// Commands, and the fillings of forms, which random letters would seldom make.
+const key_groups: [Str] = [
+  "1",
+  "2",
+  "3",
+  "4",
+  "[",
+  "]",
+  "a",
+  "b",
+  "c",
+  "d",
+  "e",
+  "n",
+  "t",
+  "T",
+  "u",
+  "U",
+  "J",
+  "K",
+  "<",
+  ">",
+  "?",
+  "\r",
+  "\t",
+  " ",
+  "é",
+  "\x1b[A",
+  down,
+  "\x1b[F",
+  "aZ\t7\r",
+  "bbags\r",
+  "a\r",
+]
+
+test "no keys crash it at any size, and undo leads back to the start" (
+  choices: List<u8>,
+  is_sample: Bool,
+  columns: u8,
+  rows: u8,
+) {
+  start = if is_sample { Plan.sample() } else { Plan {} }
+  var state = App.new(start), session = ui.Session.new((columns, rows % 50))
+  for choice in choices {
+    if key_groups.get(choice % (key_groups.size + 2)) is some(keys) {
+      session.send_keys(keys)
+    } else {
+      session.send_event(:key(:escape, :plain))
+    }
+
+    _ = render(edit session, edit state)
+    expect state.studies.size == state.plan.arrangements.size
+  }
+
+  while not state.past.is_empty() { state.undo() }
+  expect state.plan.value == start
 }
