@@ -33,7 +33,7 @@ pub fn show(edit app: App) {
 
   current = app.study()
   widgets.details(
-    () => for problem in current.problems.first_items(3) {
+    () => for problem in current.problems.first_items(10) {
       ui.text("✗ {words.problem(problem, current.stops)}", style: bad)
     }
   )

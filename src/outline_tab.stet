@@ -20,7 +20,7 @@ pub fn show(edit app: App) {
   current = app.study()
   ui.row(height: :fill, () => {
     ui.panel(title(app), width: :weighted(5), () => line_list(edit app, current))
-    ui.panel("Travelers", width: :weighted(3), () => traveler_times(app, current))
+    ui.panel("Travelers (t to follow)", width: :weighted(3), () => traveler_times(app, current))
   })
 
   widgets.details(() => line_details(current, app.cursor.line))
@@ -101,9 +101,9 @@ fn line_name(current: Study, row: Size, style: Style) {
     Run { text: name, style: if is_broken { bad } else { style } },
   ]
   if stop is some(at) {
-    if current.stops[at].screen.is_check() { runs.push(Run { text: " check", style: waste }) }
+    if current.stops[at].screen.is_check() { runs.push(Run { text: " · check", style: waste }) }
     if current.stops[at].screen.prints {
-      runs.push(Run { text: " print", style: Style { color: :magenta } })
+      runs.push(Run { text: " · print", style: Style { color: :magenta } })
     }
   }
 

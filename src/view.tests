@@ -5,7 +5,7 @@ test "the outline shows each screen's time, who sees it, and the followed travel
   shown = picture(after_keys(""))
   expect shown.contains("Outline, following Commuter") and shown.contains("Today ✓ valid")
   expect shown.contains("│ Count bags 0:08 54% │")
-    and shown.contains("Print boarding pass print 0:08 88% 1:41")
+    and shown.contains("Print boarding pass · print 0:08 88% 1:41")
   expect picture(after_keys("t")).contains("│ Count bags 0:08 54% 1:38")
   expect shown.contains("Visa missing desk 2:43") and shown.contains("Average 137.7 s")
 }
@@ -33,6 +33,12 @@ test "arrangements are compared, and the selected one becomes current" {
   expect state.arrangement().name == "Checks first"
   expect picture(state).contains("Today ✓ valid 137.7 s 18.6 s 1.7 12%")
   expect picture(state).contains("Checks first ✓ valid 123.1 s 4.0 s 1.2 12%")
+}
+
+test "the details grow to hold all of an arrangement's problems" {
+  expect picture(after_keys("[4"))
+    .replace("\n", " ")
+    .contains("reach Check visa before any screen collects passport.")
 }
 
 test "? lists the keys" {

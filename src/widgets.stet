@@ -38,7 +38,13 @@ fn cells_for(amount: F64, longest: F64, width: Size) -> Int {
   }
 }
 
-// The area below a list, which says more about the selected row.
-pub fn details(children: fn()) { ui.column(height: :fixed(3), padding: (1, 0), children) }
+// The area below a list, which says more about the selected row. It has three rows even when it
+// needs fewer, so that the list seldom changes size as the selection moves.
+pub fn details(children: fn()) {
+  ui.row(height: :at_most(10), () => {
+    ui.column(width: :fixed(1), height: :fixed(3), () => {})
+    ui.column(width: :fill, children)
+  })
+}
 
 pub fn is_edit_pressed() -> Bool { ui.is_pressed(:char('e')) or ui.is_pressed(:enter) }
