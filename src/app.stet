@@ -44,10 +44,9 @@ pub data App {
   notice: Notice? = none,
 }
 
-pub fn App.new(take plan: Plan) -> App { App { studies: study_all(plan), plan: Frozen.of(plan) } }
-
-fn study_all(whole: Plan) -> List<Frozen<Study>> {
-  whole.arrangements.map(arrangement => Frozen.of(Study.new(whole, arrangement)))
+pub fn App.new(take plan: Plan) -> App {
+  studies = plan.arrangements.map(arrangement => Frozen.of(Study.new(plan, arrangement)))
+  App { plan: Frozen.of(plan), studies }
 }
 
 pub fn App.arrangement(self) -> read Arrangement { @plan.arrangements[@cursor.arrangement] }
@@ -92,10 +91,17 @@ fn App.restore(edit self, snapshot: Snapshot) {
 }
 
 fn App.adopt(edit self, take version: Frozen<Plan>) {
-  @studies = study_all(version)
+  @studies = version.arrangements.map(arrangement => @study_for(version, arrangement))
   @plan = version
   @is_saved = false
   @keep_cursor_in_lists()
+}
+
+// Most edits change one arrangement, so the others keep their studies.
+fn App.study_for(self, version: Plan, arrangement: Arrangement) -> Frozen<Study> {
+  has_same_parts = version.screens == @plan.screens and version.travelers == @plan.travelers
+  if has_same_parts and @plan.arrangements.find(arrangement) is some(at) { return @studies[at] }
+  Frozen.of(Study.new(version, arrangement))
 }
 
 pub fn App.select_arrangement(edit self, position: Size) {

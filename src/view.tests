@@ -81,7 +81,7 @@ const key_groups: [Str] = [
   "a\r",
 ]
 
-test "no keys crash it at any size, and undo leads back to the start" (
+test "no keys crash it at any size, no figure goes stale, and undo leads back to the start" (
   choices: List<u8>,
   is_sample: Bool,
   columns: u8,
@@ -97,7 +97,7 @@ test "no keys crash it at any size, and undo leads back to the start" (
     }
 
     _ = render(edit session, edit state)
-    expect state.studies.size == state.plan.arrangements.size
+    expect state.studies == App.new(state.plan.value).studies
   }
 
   while not state.past.is_empty() { state.undo() }
