@@ -4,6 +4,7 @@ import ./outline { Line, Place }
 import ./plan { Arrangement, Plan }
 import ./report { Report }
 import ./rules { Problem, keeps_rules }
+import ./trip { visited }
 
 pub data Study {
   lines: List<Line>,
@@ -20,6 +21,14 @@ pub fn Study.new(whole: Plan, arrangement: Arrangement) -> Study {
   // An arrangement has problems exactly when some route breaks a rule.
   claim result.problems.is_empty()
     == every traits: List<Text> { keeps_rules(route(whole.screens, arrangement.steps, traits)) }
+
+  // Each traveler's time is the sum of the screens on their route, up to a check that rejects them.
+  claim result.report.outcomes.size == whole.travelers.size
+  claim every at, traveler in whole.travelers {
+    result.report.outcomes[at].trip.seconds
+      == visited(route(whole.screens, arrangement.steps, traveler.traits), traveler.traits)
+        .sum(screen => screen.seconds)
+  }
 
   lines = outline.lines(arrangement.steps)
   stops = flow.lay_out(whole.screens, arrangement.steps)
