@@ -1,0 +1,72 @@
+#!/usr/bin/env python3
+"""Types into the built program on a terminal of its own: once on the sample, and once on a plan
+that's far larger than a real kiosk's."""
+import fcntl, json, os, pty, re, select, struct, termios, time
+
+PROGRAM = os.environ["PROGRAM"]
+LARGEST = 2**32 - 1
+REDRAW = b"\x0c"
+
+
+def wait_for(terminal, text):
+    wanted, output, deadline = text.replace(" ", "").encode(), b"", time.monotonic() + 30
+    while wanted not in re.sub(rb"\x1b\[[0-9;?]*[a-zA-Z]| ", b"", output):
+        assert time.monotonic() < deadline, f"it didn't show {text!r}, but {output[-3000:]!r}"
+        if select.select([terminal], [], [], 0.3)[0]:
+            output += os.read(terminal, 1 << 16)
+        elif output:
+            os.write(terminal, REDRAW)  # A frame sends only what changed, which may split the text.
+
+
+def play(arguments, moves):
+    """Types each group of keys and waits for its text to show. Then it quits."""
+    child, terminal = pty.fork()
+    if child == 0:
+        fcntl.ioctl(0, termios.TIOCSWINSZ, struct.pack("HHHH", 24, 80, 0, 0))
+        os.execv(PROGRAM, [PROGRAM, *arguments])
+
+    for keys, text in moves:
+        os.write(terminal, keys.encode())
+        wait_for(terminal, text)
+
+    os.write(terminal, b"q")
+    try:  # It can't end while the terminal's buffer is full.
+        while os.read(terminal, 1 << 16):
+            pass
+    except OSError:
+        pass
+    assert os.waitpid(child, 0)[1] == 0, "it didn't end cleanly"
+
+
+def large_plan():
+    """1,000 screens under 100 traits, and 200 travelers, with the largest durations and weights.
+    Each screen needs a fact that's collected both with and without the trait before its own."""
+    screens, steps = [], []
+    for n in range(1000):
+        group = n // 10
+        needs = [f"f{group - 1}"] if group else []
+        screens.append({"name": f"S{n}", "seconds": LARGEST, "needs": needs, "collects": [f"f{group}"]})
+        when = {"lacks" if n % 2 else "has": f"t{group}"}
+        steps.append({"branch": {"when": when, "steps": [{"screen": f"S{n}"}]}})
+
+    travelers = [{"name": f"T{n}", "weight": LARGEST, "traits": [f"t{n % 100}"]} for n in range(200)]
+    return {"screens": screens, "travelers": travelers, "arrangements": [{"name": "Large", "steps": steps}]}
+
+
+play(["plan.json", "--sample"], [
+    ("", "Average 137.7 s"),
+    ("Jx", "it breaks a rule"),
+    ("u]x", "Exported to flow.md"),
+    ("4e!\r", "Checks first!"),
+])
+assert open("flow.md").read().startswith("# Checks first\n")
+assert json.load(open("plan.json"))["arrangements"][1]["name"] == "Checks first!"
+
+with open("large.json", "w") as file:
+    json.dump(large_plan(), file)
+play(["large.json", "--export", "large.md"], [
+    ("", f"Average {500 * LARGEST}.0 s"),
+    ("J3", "Weight"),
+    ("x", "Exported to large.md"),
+])
+assert open("large.md").read().count("- **S") == 1000
