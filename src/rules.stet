@@ -86,18 +86,7 @@ fn missing_facts(stops: [Stop], at: Size) -> List<Problem> {
   claim every problem in result { is_harmed(stops, problem.who) }
 
   var problems = List<Problem>()
-  for done, fact in stops[at].screen.needs {
-    invariant every problem in problems { is_harmed(stops, problem.who) }
-    invariant if problems.is_empty() {
-      every traits: List<Text> {
-        if meets_all(stops[at].conditions, traits) {
-          every needed in stops[at].screen.needs[..done] {
-            is_collected(stops[..at], needed, traits)
-          }
-        }
-      }
-    }
-
+  for fact in stops[at].screen.needs {
     if arrives_without(stops, at, fact) is some(who) {
       prove every traits: List<Text> {
         if meets_all(who, traits) { not keeps_rules(shown(stops, traits)) }
@@ -146,14 +135,6 @@ fn early_print(stops: [Stop], at: Size) -> Problem? {
 
   if not stops[at].screen.prints { return none }
   for later in reverse at + 1..stops.size {
-    invariant every traits: List<Text> {
-      if meets_all(stops[at].conditions, traits) {
-        every other in later..stops.size {
-          if meets_all(stops[other].conditions, traits) { stops[other].screen.turns_away.size == 0 }
-        }
-      }
-    }
-
     if not stops[later].screen.is_check() { continue }
     who = stops[at].conditions + stops[later].conditions
     if not search.rules_out(who, who) {
