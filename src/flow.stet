@@ -18,10 +18,14 @@ pub spec fn step_route(screens: [Screen], step: Step, traits: [Text]) -> [Screen
     } else {
       []
     }
-    :branch(branch) => if branch.when.is_met(traits) {
-      route(screens, branch.steps, traits)
-    } else {
-      []
+    :branch(branch) => {
+      // This is spelled out, and doesn't call `is_met`, so that a slip there can't hide.
+      enters = match branch.when {
+        :has(name) => traits.has(name)
+        :lacks(name) => not traits.has(name)
+      }
+
+      if enters { route(screens, branch.steps, traits) } else { [] }
     }
   }
 }

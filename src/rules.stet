@@ -4,6 +4,7 @@ part rules_lemmas
 import ./flow { Stop, shown }
 import ./kiosk { Condition, Screen, meets_all }
 import ./search { is_possible }
+import ./trip { rejects, visited }
 
 // A screen relies only on facts that an earlier screen collected.
 pub spec fn has_facts_ready(route: [Screen]) -> Bool {
@@ -25,6 +26,12 @@ pub spec fn prints_after_checks(route: [Screen]) -> Bool {
 
 pub spec fn keeps_rules(route: [Screen]) -> Bool {
   has_facts_ready(route) and prints_after_checks(route)
+}
+
+// The harm that the second rule is for: nobody gets a printout and is then sent to a desk.
+pub proof fn no_printout_is_wasted(route: [Screen], traits: [Text]) {
+  require keeps_rules(route), any screen in route { rejects(screen, traits) }
+  claim every screen in visited(route, traits) { rejects(screen, traits) or not screen.prints }
 }
 
 pub type Fault = missing_fact(Text) | printed_before(check: Size)
