@@ -74,7 +74,7 @@ fn status_line(app: App) {
     return ui.text(notice.text, style: if notice.is_bad { bad } else { good })
   }
 
-  ui.label("{tab_keys(app.tab)}  u undo  x export  ? keys  q quit", style: muted)
+  ui.label("? keys  {tab_keys(app.tab)}  u undo  x export  q quit", style: muted)
 }
 
 table tab_keys(tab: Tab) -> Str {
