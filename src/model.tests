@@ -1,16 +1,21 @@
 // Small generated kiosks, and a slow, plain walk through them that shares no code with the program.
-import ./kiosk { Screen, Traveler }
-import ./outline { Branch, Step }
+import ./kiosk { Condition, Screen, Traveler }
+import ./outline { Branch, Entry, Step }
 
 // With so few of each, generated screens and branches often share them.
-pub type Fact = booking | seat
+pub type Fact = booking | seat | passport
 pub type Feature = bags | pet | minor
+
+// A sketch may name any of them, in any order. One that's named twice counts once.
+pub type Facts = List<Fact> where it.size <= 4
+pub type Features = List<Feature> where it.size <= 4
 
 pub data ScreenSketch {
   seconds: u32,
-  needs: Fact?,
-  collects: (Bool, Bool),
-  turns_away: Feature?,
+  needs: Facts,
+  collects: Facts,
+  // This is optional so that many screens aren't checks, and trips get past the first few.
+  turns_away: Features?,
   prints: Bool,
 }
 
@@ -56,12 +61,14 @@ fn build_steps(
 }
 
 fn screen_from(name: Str, sketch: ScreenSketch) -> Screen {
-  var screen = Screen { name, seconds: sketch.seconds, prints: sketch.prints }
-  if sketch.needs is some(fact) { screen.needs.push(fact.name) }
-  if sketch.collects.0 { screen.collects.push("booking") }
-  if sketch.collects.1 { screen.collects.push("seat") }
-  if sketch.turns_away is some(feature) { screen.turns_away.push(feature.name) }
-  screen
+  Screen {
+    name,
+    seconds: sketch.seconds,
+    needs: Set.of(sketch.needs).keys().map(fact => "{fact.name}"),
+    collects: Set.of(sketch.collects).keys().map(fact => "{fact.name}"),
+    turns_away: Set.of(sketch.turns_away else []).keys().map(feature => "{feature.name}"),
+    prints: sketch.prints,
+  }
 }
 
 // Each bit of `mix` stands for a feature.
@@ -82,22 +89,74 @@ pub fn travelers_from(sketches: [TravelerSketch]) -> List<Traveler> {
   })
 }
 
-// The screens on the route of a traveler with these traits, as if every check passed.
-pub fn walk(screens: [Screen], steps: [Step], traits: [Text]) -> List<Screen> {
-  var seen = List<Screen>()
-  for step in steps {
-    match step {
-      :screen(name) => seen.append(screens.filter(screen => screen.name == name))
-      :branch(branch) => {
-        enters = match branch.when {
-          :has(name) => traits.has(name)
-          :lacks(name) => not traits.has(name)
-        }
+// A line of an outline, with the conditions of the branches that it's under.
+pub data Row { under: List<Condition>, entry: Entry }
 
-        if enters { seen.append(walk(screens, branch.steps, traits)) }
-      }
+pub fn rows(steps: [Step], under: [Condition] = []) -> List<Row> {
+  steps.flat_map(step => match step {
+    :screen(name) => [Row { under, entry: :screen(name) }]
+    :branch(branch) =>
+      [Row { under, entry: :branch(branch.when) }] + rows(branch.steps, under + [branch.when])
+  })
+}
+
+// A screen on a route, and its line of the outline.
+pub data Sight { row: Size, screen: Screen }
+
+// The screens on the route of a traveler with these traits, as if every check passed.
+pub fn walk(built: Kiosk, traits: [Text]) -> List<Sight> {
+  var seen = List<Sight>()
+  for row, line in rows(built.steps) {
+    :screen(name) = line.entry else continue
+    enters = line.under.all(when => match when {
+      :has(subject) => traits.has(subject)
+      :lacks(subject) => not traits.has(subject)
+    })
+
+    for screen in built.screens {
+      if enters and screen.name == name { seen.push(Sight { row, screen }) }
     }
   }
 
   seen
+}
+
+pub type Fault = lacks(fact: Text) | prints_early
+
+// Each line that breaks a rule on some route, and how.
+pub fn faults(built: Kiosk) -> Set<(Size, Fault)> {
+  var found = Set<(Size, Fault)>()
+  for mix in 0..8 {
+    var given = List<Text>(), printed = List<Size>()
+    for sight in walk(built, traits_of(mix)) {
+      for fact in sight.screen.needs.filter(fact => not given.has(fact)) {
+        found.add((sight.row, :lacks(fact)))
+      }
+
+      if sight.screen.turns_away.size > 0 {
+        for row in printed { found.add((row, :prints_early)) }
+      }
+
+      given.extend(sight.screen.collects)
+      if sight.screen.prints { printed.push(sight.row) }
+    }
+  }
+
+  found
+}
+
+// Few generated kiosks keep the rules, so this drops just the needs and printing that break them.
+pub fn mended(built: Kiosk) -> Kiosk {
+  var screens = copy built.screens
+  lines = rows(built.steps)
+  for (row, fault) in faults(built) {
+    edit screen = screens.first_where(screen => lines[row].entry == :screen(screen.name))
+      else panic("only a screen has a fault")
+    match fault {
+      :lacks(fact) => screen.needs.retain(needed => needed != fact)
+      :prints_early => screen.prints = false
+    }
+  }
+
+  Kiosk { screens, steps: built.steps }
 }

@@ -46,7 +46,8 @@ test "the totals agree with a plain walk" (strokes: List<Stroke>, sketches: List
   for person in people {
     var asked = List<Text>(), seconds = 0, wasted = 0
     weight = i128(person.weight)
-    for screen in model.walk(built.screens, built.steps, person.traits) {
+    for sight in model.walk(built, person.traits) {
+      screen = sight.screen
       seconds += screen.seconds
       again = screen.collects.count(fact => asked.has(fact))
       asked.extend(screen.collects)

@@ -51,31 +51,37 @@ test "a screen makes its own check before it prints" {
   expect problems_in([step("Both"), step("Check")]).size == 1
 }
 
-test "each route's faults are the ones flagged" (strokes: List<Stroke>) {
+test "a screen is flagged for each fact that it lacks, and for no other" {
+  picky = Screen { name: "Picky", seconds: 1, needs: ["name", "weight", "seat"] }
+  expect find_problems(flow.lay_out(screens + [picky], [step("Weigh"), step("Picky")])) == [
+    Problem { stop: 1, fault: :missing_fact("name"), who: [] },
+    Problem { stop: 1, fault: :missing_fact("seat"), who: [] },
+  ]
+}
+
+test "each route's faults are the ones flagged, at their own lines" (strokes: List<Stroke>) {
   built = model.build(strokes)
-  var expected = Set<(Text, Text)>()
-  for mix in 0..8 {
-    var given = List<Text>(), printed = List<Text>()
-    for screen in model.walk(built.screens, built.steps, model.traits_of(mix)) {
-      for fact in screen.needs.filter(fact => not given.has(fact)) {
-        expected.add((screen.name, fact))
-      }
-
-      if screen.turns_away.size > 0 {
-        for name in printed { expected.add((name, "prints early")) }
-      }
-
-      given.extend(screen.collects)
-      if screen.prints { printed.push(screen.name) }
-    }
-  }
-
+  lines = outline.lines(built.steps)
   stops = flow.lay_out(built.screens, built.steps)
-  var flagged = Set<(Text, Text)>()
+  var flagged = Set<(Size, model.Fault)>()
   for problem in find_problems(stops) {
-    fault: Text = if problem.fault is :missing_fact(fact) { fact } else { "prints early" }
-    flagged.add((stops[problem.stop].screen.name, fault))
+    row = lines.find_where(line => line.place == stops[problem.stop].place)
+      else panic("each stop has a line")
+    expect flagged.add(
+      (
+        row,
+        match problem.fault {
+          :missing_fact(fact) => :lacks(fact)
+          :printed_before(_) => :prints_early
+        },
+      )
+    )
   }
 
-  expect flagged == expected
+  expect flagged == model.faults(built)
+}
+
+test "an outline whose faults are mended isn't flagged" (strokes: List<Stroke>) {
+  built = model.mended(model.build(strokes))
+  expect find_problems(flow.lay_out(built.screens, built.steps)).is_empty()
 }
