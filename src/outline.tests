@@ -60,15 +60,111 @@ test "steps are added, removed and changed in place" {
   expect sketch(steps) == "Z E D"
 }
 
-test "no move loses or duplicates a line" (strokes: List<Stroke>, moves: List<(u8, Direction)>) {
+// The model of an outline is the page that the user sees: a list of indented lines.
+data Indented { depth: Int, entry: Entry }
+
+fn page_of(steps: [Step]) -> List<Indented> {
+  model.rows(steps).map(row => Indented { depth: row.under.size, entry: row.entry })
+}
+
+// The row after a line and all that's under it.
+fn end_of(page: [Indented], row: Size) -> Size {
+  var end = row + 1
+  while end < page.size and page[end].depth > page[row].depth { end += 1 }
+  end
+}
+
+// Cuts a line out with all that's under it, and pastes it in elsewhere. Returns its new row.
+fn move_on_page(edit page: List<Indented>, row: Size, direction: Direction) -> Size? {
+  (depth, end) = (page[row].depth, end_of(page, row))
+  above = page[..row].find_last_where(line => line.depth <= depth)
+  parent = page[..row].find_last_where(line => line.depth < depth)
+  rest = page[..row] + page[end..]
+  (new_row, new_depth) = match direction {
+    :up => (try above, page[try above].depth)
+    :down if page.get(end)?.depth == depth => (end_of(rest, row), depth)
+    :down | :outward => (end_of(rest, try parent), depth - 1)
+    :inward if above != parent and page[try above].entry is :branch(_) => (row, depth + 1)
+    :inward => return none
+  }
+
+  block = page[row..end].map(line => Indented { ..line, depth: line.depth - depth + new_depth })
+  page = rest[..new_row] + block + rest[new_row..]
+  new_row
+}
+
+// Makes the move in the outline and on its page, and expects every line of the two to agree.
+fn check_move(edit steps: List<Step>, row: Size, direction: Direction) {
+  before = lines(steps)
+  var page = page_of(steps)
+  new_row = move_on_page(edit page, row, direction)
+  place = move(edit steps, before[row].place, direction)
+  after = lines(steps)
+  expect page_of(steps) == page
+  expect place == new_row.map(at => after[at].place)
+  expect after.has(Line { place: place else before[row].place, entry: before[row].entry })
+  expect after.map(line => "{line.entry}").sorted() == before.map(line => "{line.entry}").sorted()
+}
+
+test "no move loses or duplicates a line, or disturbs the others" (
+  strokes: List<Stroke>,
+  moves: List<(u8, Direction)>,
+) {
   var steps = model.build(strokes).steps
+  if steps.is_empty() { return }
   for (choice, direction) in moves {
-    before = lines(steps)
-    if before.is_empty() { return }
-    chosen = before[choice % before.size]
-    place = move(edit steps, chosen.place, direction) else chosen.place
-    after = lines(steps)
-    expect after.has(Line { place, entry: chosen.entry })
-    expect after.map(line => "{line.entry}").sorted() == before.map(line => "{line.entry}").sorted()
+    check_move(edit steps, choice % lines(steps).size, direction)
+  }
+}
+
+test "every line of a nested outline moves every way, and disturbs no other" {
+  var steps: List<Step> = [
+    step("A"),
+    if_has("bags", [step("B"), if_has("pet", [step("C"), step("D"), step("E")]), step("F")]),
+    if_has("minor", []),
+    if_has("visa", [if_has("crew", [step("G")])]),
+    step("H"),
+  ]
+  check_move(edit steps, each(0..13), each(Direction.all))
+}
+
+type Change = add(u8) | delete(u8) | turn_round(u8) | rename(u8)
+
+test "adding, deleting or changing a line disturbs no other" (
+  strokes: List<Stroke>,
+  changes: List<Change>,
+) {
+  var steps = model.build(strokes).steps, page = page_of(steps)
+  for count, change in changes {
+    if page.is_empty() { return }
+    row = match change {
+      :add(choice) | :delete(choice) | :turn_round(choice) | :rename(choice) => choice % page.size
+    }
+
+    line = lines(steps)[row]
+    name = "New {count}"
+    match change {
+      :add(_) => {
+        insert(edit steps, line.place_below(), step(name))
+        depth = page[row].depth + if line.entry is :branch(_) { 1 } else { 0 }
+        page.insert(row + 1, Indented { depth, entry: :screen(name) })
+      }
+      :delete(_) => {
+        remove(edit steps, line.place)
+        page.remove_range(row, end_of(page, row))
+      }
+      :turn_round(_) => if line.entry is :branch(condition) {
+        set_condition(edit steps, line.place, condition.opposite())
+        page[row].entry = :branch(condition.opposite())
+      }
+      :rename(_) => if line.entry is :screen(old_name) {
+        rename_screen(edit steps, old_name, name)
+        for edit other in page {
+          if other.entry == line.entry { other.entry = :screen(name) }
+        }
+      }
+    }
+
+    expect page_of(steps) == page
   }
 }
