@@ -20,6 +20,45 @@ pub data Line { place: Place, entry: Entry }
 
 pub fn Line.depth(self) -> Int { @place.size - 1 }
 
+// A line as the claims see it, with the conditions of the branches that it's under.
+pub spec data Row { under: [Condition], entry: Entry }
+
+// What an outline says, from top to bottom.
+pub spec fn rows(steps: [Step]) -> [Row] { steps.flat_map(step => step_rows(step)) }
+
+pub spec fn step_rows(step: Step) -> [Row] {
+  match step {
+    :screen(name) => [Row { under: [], entry: :screen(name) }]
+    :branch(branch) => branch_rows(branch.when, rows(branch.steps))
+  }
+}
+
+pub spec fn branch_rows(when: Condition, inside: [Row]) -> [Row] {
+  [Row { under: [], entry: :branch(when) }]
+    + inside.map(row => Row { under: [when] + row.under, entry: row.entry })
+}
+
+// The same, leaving out the step at a place and all that's under it.
+pub spec fn other_rows(steps: [Step], place: [Size]) -> [Row] {
+  if place.size == 0 or place[0] >= steps.size { return rows(steps) }
+  at = place[0]
+  middle = if place.size > 1 and steps[at] is :branch(branch) {
+    branch_rows(branch.when, other_rows(branch.steps, place[1..]))
+  } else {
+    []
+  }
+
+  rows(steps[..at]) + middle + rows(steps[at + 1..])
+}
+
+pub spec fn step_at(steps: [Step], place: [Size]) -> Step? {
+  if place.size == 0 or place[0] >= steps.size { return none }
+  if place.size == 1 { return steps[place[0]] }
+  if steps[place[0]] is :branch(branch) { step_at(branch.steps, place[1..]) } else { none }
+}
+
+pub spec fn times_in(rows: [Row], entry: Entry) -> Int { rows.count(row => row.entry == entry) }
+
 // Lists every step, from top to bottom.
 pub fn lines(steps: [Step]) -> List<Line> {
   var found = List<Line>()
@@ -53,35 +92,43 @@ fn next_to(place: [Size]) -> Place {
 // Returns the place of the branch that a step is under, and the step's position in it.
 fn split(place: [Size]) -> (Place, Size) { (copy place[..place.size - 1], place[place.size - 1]) }
 
-fn change_steps_under(edit steps: List<Step>, parent: [Size], change: fn(edit List<Step>)) {
-  [at, ..] = parent else return change(edit steps)
+// The steps under the branch at this position.
+fn nested(steps: [Step], at: Size) -> edit List<Step> {
   :branch(branch) = edit steps[at] else panic("a place leads through branches")
-  change_steps_under(edit branch.steps, parent[1..], change)
+  branch.steps
 }
 
 fn steps_under(steps: [Step], parent: [Size]) -> [Step] {
+  from steps
+  claim every at, step in result { step_at(steps, parent + [at]) == step }
+
   [at, ..] = parent else return steps
-  :branch(branch) = steps[at] else panic("a place leads through branches")
-  steps_under(branch.steps, parent[1..])
+  steps_under(nested(steps, at), parent[1..])
 }
 
-pub fn insert(edit steps: List<Step>, place: [Size], step: Step) {
-  (parent, at) = split(place)
-  change_steps_under(edit steps, parent, (edit siblings) => siblings.insert(at, step))
+pub fn insert(edit steps: List<Step>, place: [Size], take step: Step) {
+  claim step_at(steps, place) == old step
+  claim other_rows(steps, place) == rows(old steps)
+
+  if place is [at] { return steps.insert(at, step) }
+  insert(edit nested(edit steps, place[0]), place[1..], step)
 }
 
 // A branch goes with all that's under it.
 pub fn remove(edit steps: List<Step>, place: [Size]) {
-  (parent, at) = split(place)
-  change_steps_under(edit steps, parent, (edit siblings) => { _ = siblings.remove(at) })
+  claim rows(steps) == other_rows(old steps, place)
+
+  if place is [at] {
+    _ = steps.remove(at)
+  } else {
+    remove(edit nested(edit steps, place[0]), place[1..])
+  }
 }
 
 pub fn set_condition(edit steps: List<Step>, place: [Size], condition: Condition) {
-  (parent, at) = split(place)
-  change_steps_under(edit steps, parent, (edit siblings) => {
-    :branch(branch) = edit siblings[at] else panic("only a branch has a condition")
-    branch.when = condition
-  })
+  [at] = place else return set_condition(edit nested(edit steps, place[0]), place[1..], condition)
+  :branch(branch) = edit steps[at] else panic("only a branch has a condition")
+  branch.when = condition
 }
 
 pub fn rename_screen(edit steps: List<Step>, old_name: Str, new_name: Str) {
@@ -98,12 +145,33 @@ pub type Direction = up | down | inward | outward
 
 // Moves a step with all that's under it. Returns its new place, or none if it can't go that way.
 pub fn move(edit steps: List<Step>, place: [Size], direction: Direction) -> Place? {
+  // The step arrives whole, and all the other lines keep their order and their branches.
+  claim if result is some(target) {
+    step_at(steps, target) is not none
+      and step_at(steps, target) == step_at(old steps, place)
+      and other_rows(steps, target) == other_rows(old steps, place)
+  } else {
+    steps == old steps
+  }
+
+  // No line is lost or duplicated.
+  claim every entry: Entry {
+    times_in(rows(steps), entry) == times_in(rows(old steps), entry)
+  }
+
   (parent, at) = split(place)
   siblings = steps_under(steps, parent)
   target = try destination(siblings, parent, at, direction)
   moved = copy siblings[at]
   remove(edit steps, place)
   insert(edit steps, target, moved)
+  prove every entry: Entry {
+    times_in(rows(steps), entry) == times_in(rows(old steps), entry)
+  } by {
+    step_and_others_are_all(old steps, place, entry)
+    step_and_others_are_all(steps, target, entry)
+  }
+
   target
 }
 
@@ -118,4 +186,25 @@ fn destination(siblings: [Step], parent: Place, at: Size, direction: Direction) 
       parent + [at - 1, above.steps.size]
     }
   }
+}
+
+proof fn step_and_others_are_all(steps: [Step], place: [Size], entry: Entry) {
+  claim if step_at(steps, place) is some(step) {
+    times_in(rows(steps), entry)
+      == times_in(step_rows(step), entry) + times_in(other_rows(steps, place), entry)
+  }
+
+  if place.size == 0 or place[0] >= steps.size { return }
+  at = place[0]
+  prove rows(steps) == rows(steps[..at]) + step_rows(steps[at]) + rows(steps[at + 1..])
+  if place.size > 1 and steps[at] is :branch(branch) {
+    step_and_others_are_all(branch.steps, place[1..], entry)
+    branch_adds_one(branch.when, rows(branch.steps), entry)
+    branch_adds_one(branch.when, other_rows(branch.steps, place[1..]), entry)
+  }
+}
+
+proof fn branch_adds_one(when: Condition, inside: [Row], entry: Entry) {
+  claim times_in(branch_rows(when, inside), entry)
+    == times_in(inside, entry) + if entry == :branch(when) { 1 } else { 0 }
 }
