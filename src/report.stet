@@ -2,7 +2,7 @@
 // again.
 import ./flow { Stop, shown }
 import ./kiosk { Screen, Traveler }
-import ./trip { Trip, visited }
+import ./trip { Trip, rejects, visited }
 
 // A screen asked for a fact that the traveler had already given.
 pub data Repeat { stop: Size, fact: Text }
@@ -24,6 +24,64 @@ pub data Report {
   totals: Totals,
 }
 
+pub spec fn was_given(fact: Text, seen: [Screen]) -> Bool {
+  any screen in seen { screen.collects.has(fact) }
+}
+
+// Each fact that's collected again on these screens, with the name of the screen that asks.
+pub spec fn asked_again(seen: [Screen]) -> [(Text, Text)] {
+  last = seen.last() else return []
+  earlier = seen[..seen.size - 1]
+  asked_again(earlier)
+    + last.collects.filter(fact => was_given(fact, earlier)).map(fact => (fact, last.name))
+}
+
+// The time on screens that do nothing but ask for facts that were already given.
+pub spec fn needless_time(seen: [Screen]) -> Int {
+  last = seen.last() else return 0
+  earlier = seen[..seen.size - 1]
+  is_needless = last.collects.size > 0
+    and (every fact in last.collects { was_given(fact, earlier) })
+    and last.turns_away.size == 0
+    and not last.prints
+  needless_time(earlier) + if is_needless { Int(last.seconds) } else { 0 }
+}
+
+// These are the ending, the waste and the repeated questions of a traveler on this route.
+pub spec fn is_outcome_of(
+  outcome: Outcome,
+  stops: [Stop],
+  route: [Screen],
+  traits: [Text],
+) -> Bool {
+  seen = visited(route, traits)
+  is_turned_away = any screen in route { rejects(screen, traits) }
+  outcome.trip.is_sent_to_desk == is_turned_away
+    and outcome.wasted_seconds
+      == (if is_turned_away { seen.sum(screen => screen.seconds) } else { needless_time(seen) })
+    and names_repeats(outcome.repeats, stops, asked_again(seen))
+}
+
+pub spec fn names_repeats(repeats: [Repeat], stops: [Stop], asked: [(Text, Text)]) -> Bool {
+  repeats.size == asked.size and every at, repeat in repeats {
+    repeat.stop < stops.size and asked[at] == (repeat.fact, stops[repeat.stop].screen.name)
+  }
+}
+
+// Each total counts each traveler by their weight.
+pub spec fn adds_up(totals: Totals, outcomes: [Outcome], travelers: [Traveler]) -> Bool {
+  everyone = range_list(0, travelers.size)
+  outcomes.size == travelers.size
+    and totals.weight == travelers.sum(traveler => traveler.weight)
+    and totals.seconds == everyone.sum(at => travelers[at].weight * outcomes[at].trip.seconds)
+    and totals.wasted_seconds
+      == everyone.sum(at => travelers[at].weight * outcomes[at].wasted_seconds)
+    and totals.repeats == everyone.sum(at => travelers[at].weight * outcomes[at].repeats.size)
+    and totals.sent_to_desk == everyone.sum(
+      at => travelers[at].weight * if outcomes[at].trip.is_sent_to_desk { 1 } else { 0 }
+    )
+}
+
 pub fn run(stops: [Stop], travelers: [Traveler]) -> Report {
   claim result.outcomes.size == travelers.size
   claim every at, traveler in travelers {
@@ -31,14 +89,25 @@ pub fn run(stops: [Stop], travelers: [Traveler]) -> Report {
       == visited(shown(stops, traveler.traits), traveler.traits).sum(screen => screen.seconds)
   }
 
-  claim result.totals.weight == travelers.sum(traveler => traveler.weight)
-  claim result.totals.seconds == range_list(0, travelers.size)
-    .sum(at => travelers[at].weight * result.outcomes[at].trip.seconds)
+  claim every at, traveler in travelers {
+    is_outcome_of(result.outcomes[at], stops, shown(stops, traveler.traits), traveler.traits)
+  }
+
+  claim adds_up(result.totals, result.outcomes, travelers)
 
   // Nobody wastes more time than they spend, and a trip that ends at a desk is all waste.
   claim every outcome in result.outcomes {
     outcome.wasted_seconds <= outcome.trip.seconds
       and if outcome.trip.is_sent_to_desk { outcome.wasted_seconds == outcome.trip.seconds }
+  }
+
+  // No average has more waste than time, and no more than everybody goes to a desk.
+  claim 0 <= result.totals.wasted_seconds <= result.totals.seconds
+  claim 0 <= result.totals.sent_to_desk <= result.totals.weight
+
+  // Someone who finishes, and is asked nothing twice, isn't said to have wasted any time.
+  claim every outcome in result.outcomes {
+    outcome.wasted_seconds == 0 or outcome.trip.is_sent_to_desk or outcome.repeats.size > 0
   }
 
   outcomes = travelers.map(traveler => outcome_of(stops, traveler.traits))
@@ -68,17 +137,27 @@ fn outcome_of(stops: [Stop], traits: [Text]) -> Outcome {
   claim result.trip.seconds == visited(shown(stops, traits), traits).sum(screen => screen.seconds)
   claim result.wasted_seconds <= result.trip.seconds
   claim if result.trip.is_sent_to_desk { result.wasted_seconds == result.trip.seconds }
+  claim result.wasted_seconds == 0 or result.trip.is_sent_to_desk or result.repeats.size > 0
+  claim is_outcome_of(result, stops, shown(stops, traits), traits)
 
   journey = trip.take_trip(stops, traits)
+  spec seen = journey.visits.map(visit => stops[visit].screen)
   var given = Set<Text>(), repeats = List<Repeat>(), needless_seconds = 0
   for at, stop in journey.visits {
     invariant needless_seconds <= journey.visits[..at].sum(visit => stops[visit].screen.seconds)
+    invariant needless_seconds == 0 or repeats.size > 0
+    invariant every fact: Text { given.has(fact) == was_given(fact, seen[..at]) }
+    invariant needless_seconds == needless_time(seen[..at])
+    invariant names_repeats(repeats, stops, asked_again(seen[..at]))
 
     screen = stops[stop].screen
     if only_repeats(screen, given) { needless_seconds += screen.seconds }
-    for fact in screen.collects {
-      if not given.add(fact) { repeats.push(Repeat { stop, fact }) }
-    }
+    again = screen.collects.filter(fact => given.has(fact))
+    prove again == screen.collects.filter(fact => was_given(fact, seen[..at]))
+    prove asked_again(seen[..at + 1])
+      == asked_again(seen[..at]) + again.map(fact => (fact, screen.name))
+    repeats.append(again.map(fact => Repeat { stop, fact }))
+    given.extend(screen.collects)
   }
 
   wasted_seconds = if journey.is_sent_to_desk { journey.seconds } else { needless_seconds }

@@ -2,7 +2,7 @@
 import ./flow { Stop, route }
 import ./outline { Line, Place }
 import ./plan { Arrangement, Plan }
-import ./report { Report }
+import ./report { Report, adds_up, is_outcome_of }
 import ./rules { Problem, keeps_rules }
 import ./trip { visited }
 
@@ -29,6 +29,18 @@ pub fn Study.new(whole: Plan, arrangement: Arrangement) -> Study {
       == visited(route(whole.screens, arrangement.steps, traveler.traits), traveler.traits)
         .sum(screen => screen.seconds)
   }
+
+  // Their ending, waste and repeated questions are that route's too, and count by their weight.
+  claim every at, traveler in whole.travelers {
+    is_outcome_of(
+      result.report.outcomes[at],
+      result.stops,
+      route(whole.screens, arrangement.steps, traveler.traits),
+      traveler.traits,
+    )
+  }
+
+  claim adds_up(result.report.totals, result.report.outcomes, whole.travelers)
 
   lines = outline.lines(arrangement.steps)
   stops = flow.lay_out(whole.screens, arrangement.steps)
