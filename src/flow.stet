@@ -1,9 +1,9 @@
 // An outline laid out in a row, with each screen's details and the conditions for seeing it.
 import ./kiosk { Condition, Screen, meets_all }
-import ./outline { Place, Step }
+import ./outline { Row, Step, branch_rows, rows, step_rows }
 
 // A screen at one place in an outline. `conditions` are those of the branches that it's under.
-pub data Stop { screen: Screen, place: Place, conditions: List<Condition> }
+pub data Stop { screen: Screen, conditions: List<Condition> }
 
 // The screens that a traveler with these traits is shown, in order, if no check turns them away.
 // This says what an outline means, and the claims about time and the rules are in its terms.
@@ -35,41 +35,84 @@ pub spec fn shown(stops: [Stop], traits: [Text]) -> [Screen] {
   stops.flat_map(stop => if meets_all(stop.conditions, traits) { [stop.screen] } else { [] })
 }
 
-pub fn lay_out(screens: [Screen], steps: [Step]) -> List<Stop> {
-  claim every traits: List<Text> { shown(result, traits) == route(screens, steps, traits) }
-
-  stops_under(screens, steps, [], [])
+pub spec fn named(screens: [Screen], name: Text) -> Screen? {
+  if screens.find_where(screen => screen.name == name) is some(at) { screens[at] } else { none }
 }
 
-fn stops_under(
-  screens: [Screen],
-  steps: [Step],
-  parent: Place,
-  conditions: [Condition],
-) -> List<Stop> {
+pub spec fn screen_rows(rows: [Row]) -> [Row] { rows.filter(row => row.entry is :screen(_)) }
+
+// Each stop has its row's screen, and is under its row's branches as well as the `outer` ones.
+pub spec fn stand_for(stops: [Stop], screens: [Screen], rows: [Row], outer: [Condition]) -> Bool {
+  stops.size == rows.size and every at, stop in stops {
+    stop.conditions == outer + rows[at].under
+      and rows[at].entry is :screen(name)
+      and named(screens, name) == stop.screen
+  }
+}
+
+pub fn lay_out(screens: [Screen], steps: [Step]) -> List<Stop> {
+  claim every traits: List<Text> { shown(result, traits) == route(screens, steps, traits) }
+  claim stand_for(result, screens, screen_rows(rows(steps)), [])
+
+  stops_under(screens, steps, [])
+}
+
+fn stops_under(screens: [Screen], steps: [Step], conditions: [Condition]) -> List<Stop> {
   claim every traits: List<Text> {
     shown(result, traits)
       == if meets_all(conditions, traits) { route(screens, steps, traits) } else { [] }
   }
 
+  claim stand_for(result, screens, screen_rows(rows(steps)), conditions)
+
   var stops = List<Stop>()
   for at, step in steps {
+    invariant stand_for(stops, screens, screen_rows(rows(steps[..at])), conditions)
     invariant every traits: List<Text> {
       shown(stops, traits)
         == if meets_all(conditions, traits) { route(screens, steps[..at], traits) } else { [] }
     }
 
-    place = parent + [at]
+    prove screen_rows(rows(steps[..at + 1]))
+      == screen_rows(rows(steps[..at])) + screen_rows(step_rows(step))
     match step {
       :screen(name) => {
         found = screens.find_where(screen => screen.name == name)
           else panic("a plan lists the screens that it uses")
-        stops.push(Stop { screen: screens[found], place, conditions })
+        stops.push(Stop { screen: screens[found], conditions })
       }
-      :branch(branch) =>
-        stops.append(stops_under(screens, branch.steps, place, conditions + [branch.when]))
+      :branch(branch) => {
+        inside = stops_under(screens, branch.steps, conditions + [branch.when])
+        proof stand_for_branch(inside, screens, branch.when, rows(branch.steps), conditions)
+        stops.append(inside)
+      }
     }
   }
 
   stops
+}
+
+proof fn stand_for_branch(
+  stops: [Stop],
+  screens: [Screen],
+  when: Condition,
+  inside: [Row],
+  outer: [Condition],
+) {
+  require stand_for(stops, screens, screen_rows(inside), outer + [when])
+  claim stand_for(stops, screens, screen_rows(branch_rows(when, inside)), outer)
+
+  nesting_keeps_screens(when, inside)
+}
+
+proof fn nesting_keeps_screens(when: Condition, inside: [Row]) {
+  claim screen_rows(branch_rows(when, inside))
+    == screen_rows(inside).map(row => Row { under: [when] + row.under, entry: row.entry })
+
+  last = inside.last() else return
+  earlier = inside[..inside.size - 1]
+  nesting_keeps_screens(when, earlier)
+  prove branch_rows(when, inside)
+    == branch_rows(when, earlier) + [Row { under: [when] + last.under, entry: last.entry }]
+  prove screen_rows(inside) == screen_rows(earlier) + screen_rows([last])
 }

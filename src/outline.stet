@@ -59,15 +59,30 @@ pub spec fn step_at(steps: [Step], place: [Size]) -> Step? {
 
 pub spec fn times_in(rows: [Row], entry: Entry) -> Int { rows.count(row => row.entry == entry) }
 
+// The lines have the same entries as the rows, each `indent` levels further in.
+pub spec fn lists(lines: [Line], rows: [Row], indent: Int) -> Bool {
+  lines.size == rows.size and every at, line in lines {
+    line.entry == rows[at].entry and line.place.size - 1 == indent + rows[at].under.size
+  }
+}
+
 // Lists every step, from top to bottom.
 pub fn lines(steps: [Step]) -> List<Line> {
+  claim lists(result, rows(steps), 0)
+
   var found = List<Line>()
   add_lines(steps, [], edit found)
   found
 }
 
 fn add_lines(steps: [Step], parent: Place, edit found: List<Line>) {
+  claim (old found).is_prefix_of(found)
+    and lists(found[(old found).size..], rows(steps), parent.size)
+
   for at, step in steps {
+    invariant (old found).is_prefix_of(found)
+    invariant lists(found[(old found).size..], rows(steps[..at]), parent.size)
+
     place = parent + [at]
     match step {
       :screen(name) => found.push(Line { place, entry: :screen(name) })

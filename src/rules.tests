@@ -61,12 +61,13 @@ test "a screen is flagged for each fact that it lacks, and for no other" {
 
 test "each route's faults are the ones flagged, at their own lines" (strokes: List<Stroke>) {
   built = model.build(strokes)
-  lines = outline.lines(built.steps)
-  stops = flow.lay_out(built.screens, built.steps)
-  var flagged = Set<(Size, model.Fault)>()
-  for problem in find_problems(stops) {
-    row = lines.find_where(line => line.place == stops[problem.stop].place)
-      else panic("each stop has a line")
+  var row_of_stop = List<Size>(), flagged = Set<(Size, model.Fault)>()
+  for row, line in model.rows(built.steps) {
+    if line.entry is :screen(_) { row_of_stop.push(row) }
+  }
+
+  for problem in find_problems(flow.lay_out(built.screens, built.steps)) {
+    row = row_of_stop[problem.stop]
     expect flagged.add(
       (
         row,
