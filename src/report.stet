@@ -2,7 +2,7 @@
 // again.
 import ./flow { Stop, shown }
 import ./kiosk { Screen, Traveler }
-import ./trip { Trip, rejects, visited }
+import ./trip { Trip, goes_through, reaches, rejects, visited }
 
 // A screen asked for a fact that the traveler had already given.
 pub data Repeat { stop: Size, fact: Text }
@@ -47,7 +47,8 @@ pub spec fn needless_time(seen: [Screen]) -> Int {
   needless_time(earlier) + if is_needless { Int(last.seconds) } else { 0 }
 }
 
-// These are the ending, the waste and the repeated questions of a traveler on this route.
+// These are the visits, the ending, the waste and the repeated questions of a traveler on this
+// route.
 pub spec fn is_outcome_of(
   outcome: Outcome,
   stops: [Stop],
@@ -56,7 +57,9 @@ pub spec fn is_outcome_of(
 ) -> Bool {
   seen = visited(route, traits)
   is_turned_away = any screen in route { rejects(screen, traits) }
-  outcome.trip.is_sent_to_desk == is_turned_away
+  goes_through(outcome.trip, stops)
+    and (every at in 0..stops.size { outcome.trip.visits.has(at) == reaches(stops, at, traits) })
+    and outcome.trip.is_sent_to_desk == is_turned_away
     and outcome.wasted_seconds
       == (if is_turned_away { seen.sum(screen => screen.seconds) } else { needless_time(seen) })
     and names_repeats(outcome.repeats, stops, asked_again(seen))

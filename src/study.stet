@@ -1,22 +1,23 @@
 // All that's worked out about one arrangement, so that drawing it computes nothing.
 import ./flow { Stop, named, route, screen_rows, stand_for }
-import ./kiosk { Screen }
+import ./kiosk { Screen, Traveler }
 import ./outline { Line, Row, lists, rows }
 import ./plan { Arrangement, Plan }
-import ./report { Report, adds_up, is_outcome_of }
+import ./report { Outcome, Report, adds_up, is_outcome_of }
 import ./rules { Problem, keeps_rules }
-import ./trip { visited }
+import ./trip { goes_through, reaches, time_at, visited }
 
-pub data Study {
-  lines: List<Line>,
-  stops: List<Stop>,
+pub type Study {
+  pub readonly lines: List<Line>,
+  pub readonly stops: List<Stop>,
   // For each line, its position in `stops`, or none if it's a branch.
-  stop_of_line: List<Size?>,
+  pub readonly stop_of_line: List<Size?>,
   // For each stop, the total weight of the travelers who see it.
-  audience: List<i128>,
-  problems: List<Problem>,
-  report: Report,
+  pub readonly audience: List<i128>,
+  pub readonly problems: List<Problem>,
+  pub readonly report: Report,
 }
+  claim every outcome in @report.outcomes { goes_through(outcome.trip, @stops) }
 
 // The study lists these rows, and pairs each screen's line with its own stop: the first with the
 // first, and so on. That stop has the line's screen, and is under the line's branches.
@@ -34,6 +35,10 @@ pub spec fn follows(studied: Study, screens: [Screen], rows: [Row]) -> Bool {
           and studied.stops[stop].conditions == row.under
       }
     }
+}
+
+pub spec fn weight_reaching(stops: [Stop], at: Int, travelers: [Traveler]) -> Int {
+  travelers.sum(traveler => if reaches(stops, at, traveler.traits) { traveler.weight } else { 0 })
 }
 
 pub fn Study.new(whole: Plan, arrangement: Arrangement) -> Study {
@@ -63,6 +68,12 @@ pub fn Study.new(whole: Plan, arrangement: Arrangement) -> Study {
 
   claim adds_up(result.report.totals, result.report.outcomes, whole.travelers)
 
+  // Seen is the weight of the travelers who reach that stop.
+  claim result.audience.size == result.stops.size
+  claim every at, weight in result.audience {
+    weight == weight_reaching(result.stops, at, whole.travelers)
+  }
+
   lines = outline.lines(arrangement.steps)
   stops = flow.lay_out(whole.screens, arrangement.steps)
   spec outline_rows = rows(arrangement.steps)
@@ -77,19 +88,47 @@ pub fn Study.new(whole: Plan, arrangement: Arrangement) -> Study {
   }
 
   results = report.run(stops, whole.travelers)
-  var audience = List.filled(stops.size, i128(0))
-  for at, traveler in whole.travelers {
-    for stop in results.outcomes[at].trip.visits { audience[stop] += traveler.weight }
-  }
-
   Study {
     lines,
     stops,
     stop_of_line: number_screens(lines),
-    audience,
+    audience: weigh_audience(stops, whole.travelers, results.outcomes),
     problems: rules.find_problems(stops),
     report: results,
   }
+}
+
+fn weigh_audience(stops: [Stop], travelers: [Traveler], outcomes: [Outcome]) -> List<i128> {
+  proved require outcomes.size == travelers.size
+  proved require every at, outcome in outcomes {
+    goes_through(outcome.trip, stops) and every stop in 0..stops.size {
+      outcome.trip.visits.has(stop) == reaches(stops, stop, travelers[at].traits)
+    }
+  }
+
+  claim result.size == stops.size
+  claim every stop, weight in result { weight == weight_reaching(stops, stop, travelers) }
+
+  var audience = List.filled(stops.size, i128(0))
+  for at, traveler in travelers {
+    invariant audience.size == stops.size
+    invariant every stop, weight in audience {
+      weight == weight_reaching(stops, stop, travelers[..at])
+    }
+
+    visits = outcomes[at].trip.visits
+    spec before = audience
+    for done, visit in visits {
+      invariant audience.size == stops.size
+      invariant every stop, weight in audience {
+        weight == before[stop] + if visits[..done].has(stop) { traveler.weight } else { 0 }
+      }
+
+      audience[visit] += traveler.weight
+    }
+  }
+
+  audience
 }
 
 fn number_screens(lines: [Line]) -> List<Size?> {
@@ -124,10 +163,36 @@ pub fn Study.is_broken(self, line: Size) -> Bool {
 
 // How long a traveler has spent by the end of each stop, or none for a stop that they don't see.
 pub fn Study.running_times(self, traveler: Size) -> List<Int?> {
+  require traveler < @report.outcomes.size
+  spec trip = @report.outcomes[traveler].trip
+
+  // Each visit has a Clock, which is the time of the visits so far, and no other stop has one.
+  claim result.size == @stops.size
+  claim every at, stop in trip.visits {
+    result[stop] is some(time) and time == time_at(@stops, trip.visits[..at + 1])
+  }
+
+  claim every stop, time in result { (time is not none) == trip.visits.has(stop) }
+
+  // The last Clock is the traveler's time.
+  claim if result.find_last_where(time => time is not none) is some(last) {
+    result[last] == trip.seconds
+  } else {
+    trip.seconds == 0
+  }
+
+  visits = @report.outcomes[traveler].trip.visits
   var times: List<Int?> = List.filled(@stops.size, none), spent = 0
-  for stop in @report.outcomes[traveler].trip.visits {
-    spent += @stops[stop].screen.seconds
-    times[stop] = spent
+  for done, visit in visits {
+    invariant times.size == @stops.size and spent == time_at(@stops, visits[..done])
+    invariant every at in 0..done {
+      times[visits[at]] is some(time) and time == time_at(@stops, visits[..at + 1])
+    }
+
+    invariant every stop, time in times { (time is not none) == visits[..done].has(stop) }
+
+    spent += @stops[visit].screen.seconds
+    times[visit] = spent
   }
 
   times
