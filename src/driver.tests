@@ -21,8 +21,8 @@ pub fn after_keys(keys: Str, take start: Plan = Plan.sample()) -> App {
 }
 
 // The text on the terminal, with each run of spaces cut to one.
-pub fn picture(take state: App) -> Text {
-  var session = ui.Session.new((80, 30))
+pub fn picture(take state: App, size: (Size, Size) = (80, 30)) -> Text {
+  var session = ui.Session.new(size)
   render(edit session, edit state)
     .text()
     .lines()

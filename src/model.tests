@@ -1,6 +1,8 @@
 // Small generated kiosks, and a slow, plain walk through them that shares no code with the program.
 import ./kiosk { Condition, Screen, Traveler }
 import ./outline { Branch, Entry, Step }
+import ./plan { Arrangement, Plan }
+import ./report { Totals }
 
 // With so few of each, generated screens and branches often share them.
 pub type Fact = booking | seat | passport
@@ -89,6 +91,14 @@ pub fn travelers_from(sketches: [TravelerSketch]) -> List<Traveler> {
   })
 }
 
+pub fn plan_of(built: Kiosk, people: [Traveler]) -> Plan {
+  Plan {
+    screens: built.screens,
+    travelers: people,
+    arrangements: [Arrangement { name: "A", steps: built.steps }],
+  }
+}
+
 // A line of an outline, with the conditions of the branches that it's under.
 pub data Row { under: List<Condition>, entry: Entry }
 
@@ -119,6 +129,53 @@ pub fn walk(built: Kiosk, traits: [Text]) -> List<Sight> {
   }
 
   seen
+}
+
+// What one traveler goes through. `clocks` has the time so far at each line that they visit.
+pub data Journey {
+  clocks: Map<Size, Int> = Map(),
+  seconds: Int = 0,
+  wasted: Int = 0,
+  repeats: Int = 0,
+  is_sent_to_desk: Bool = false,
+}
+
+pub fn journey(built: Kiosk, traits: [Text]) -> Journey {
+  var so_far = Journey {}, asked = List<Text>()
+  for sight in walk(built, traits) {
+    screen = sight.screen
+    so_far.seconds += screen.seconds
+    so_far.clocks[sight.row] = so_far.seconds
+    again = screen.collects.count(fact => asked.has(fact))
+    asked.extend(screen.collects)
+    so_far.repeats += again
+    if 0 < again
+        and again == screen.collects.size
+        and not screen.prints
+        and screen.turns_away.size == 0 {
+      so_far.wasted += screen.seconds
+    }
+
+    if screen.turns_away.any(name => traits.has(name)) {
+      return Journey { ..so_far, wasted: so_far.seconds, is_sent_to_desk: true }
+    }
+  }
+
+  so_far
+}
+
+pub fn totals(built: Kiosk, people: [Traveler]) -> Totals {
+  var sums = Totals { weight: 0, seconds: 0, wasted_seconds: 0, repeats: 0, sent_to_desk: 0 }
+  for person in people {
+    (weight, made) = (i128(person.weight), journey(built, person.traits))
+    sums.weight += weight
+    sums.seconds += weight * made.seconds
+    sums.wasted_seconds += weight * made.wasted
+    sums.repeats += weight * made.repeats
+    if made.is_sent_to_desk { sums.sent_to_desk += weight }
+  }
+
+  sums
 }
 
 pub type Fault = lacks(fact: Text) | prints_early

@@ -47,13 +47,7 @@ test "there is always an arrangement" {
 }
 
 test "a plan reads back as it was saved" (strokes: List<Stroke>, sketches: List<TravelerSketch>) {
-  built = model.build(strokes)
-  written = Plan {
-    screens: built.screens,
-    travelers: model.travelers_from(sketches),
-    arrangements: [Arrangement { name: "A", steps: built.steps }],
-  }
-
+  written = model.plan_of(model.build(strokes), model.travelers_from(sketches))
   written.validate() catch e {
     expect e.reason.contains("nested that deeply")
     return

@@ -42,34 +42,5 @@ test "checking early wastes less" {
 test "the totals agree with a plain walk" (strokes: List<Stroke>, sketches: List<TravelerSketch>) {
   built = model.build(strokes)
   people = model.travelers_from(sketches)
-  var expected = Totals { weight: 0, seconds: 0, wasted_seconds: 0, repeats: 0, sent_to_desk: 0 }
-  for person in people {
-    var asked = List<Text>(), seconds = 0, wasted = 0
-    weight = i128(person.weight)
-    for sight in model.walk(built, person.traits) {
-      screen = sight.screen
-      seconds += screen.seconds
-      again = screen.collects.count(fact => asked.has(fact))
-      asked.extend(screen.collects)
-      expected.repeats += weight * again
-      if 0 < again
-          and again == screen.collects.size
-          and not screen.prints
-          and screen.turns_away.size == 0 {
-        wasted += screen.seconds
-      }
-
-      if screen.turns_away.any(name => person.traits.has(name)) {
-        wasted = seconds
-        expected.sent_to_desk += weight
-        break
-      }
-    }
-
-    expected.weight += weight
-    expected.seconds += weight * seconds
-    expected.wasted_seconds += weight * wasted
-  }
-
-  expect run(flow.lay_out(built.screens, built.steps), people).totals == expected
+  expect run(flow.lay_out(built.screens, built.steps), people).totals == model.totals(built, people)
 }

@@ -1,4 +1,6 @@
 import ./driver { after_keys, down, escape, picture, render }
+import ./kiosk { Traveler }
+import ./model { Kiosk, Stroke, TravelerSketch }
 import ./plan { Plan }
 
 test "the outline shows each screen's time, who sees it, and the followed traveler's clock" {
@@ -44,6 +46,95 @@ test "the details grow to hold all of an arrangement's problems" {
 test "? lists the keys" {
   expect picture(after_keys("?")).contains("u U undo or redo")
   expect not after_keys("?" + escape).is_help_open
+}
+
+// These fit on one page of a terminal of this size.
+type PageOfStrokes = List<Stroke> where it.size <= 20
+type FewTravelers = List<TravelerSketch> where 1 <= it.size <= 4
+const roomy = (160, 40)
+
+// A column cuts off a figure that's too wide, so these are kept to a real kiosk's sizes. The test
+// of the totals in report.tests has the largest ones.
+fn everyday(strokes: [Stroke], sketches: [TravelerSketch]) -> (Kiosk, List<Traveler>) {
+  var built = model.build(strokes), people = model.travelers_from(sketches)
+  for edit screen in built.screens { screen.seconds %= 50 }
+  for edit person in people { person.weight %= 1000 }
+  (built, people)
+}
+
+// The words in each row of a tab's first panel, below its headings.
+fn panel_rows(state: App) -> List<Text> {
+  picture(state, roomy)
+    .lines()[3..]
+    .map(line => "{line.trim_prefix("│").cut_text("││").0.trim_suffix("│").trim()}")
+}
+
+test "each line's mark, Time, Seen and Clock agree with a plain walk" (
+  strokes: PageOfStrokes,
+  sketches: FewTravelers,
+  presses: u8,
+) {
+  (built, people) = everyday(strokes, sketches)
+  journeys = people.map(person => model.journey(built, person.traits))
+  faults = model.faults(built)
+  shown = panel_rows(after_keys("t".repeat(presses % 4), model.plan_of(built, people)))
+  for row, line in model.rows(built.steps) {
+    mark = if faults.any(fault => fault.0 == row) { "✗ " } else { "" }
+    var expected = mark + "│ ".repeat(line.under.size)
+    match line.entry {
+      :branch(condition) => expected.add("▾ {words.condition(condition)}")
+      :screen(name) => {
+        screen = built.screens.first_where(screen => screen.name == name) else panic("it's listed")
+        var seen = 0
+        for at, person in people {
+          if journeys[at].clocks.has(row) { seen += person.weight }
+        }
+
+        expected.add(name)
+        if screen.turns_away.size > 0 { expected.add(" · check") }
+        if screen.prints { expected.add(" · print") }
+        expected.add(
+          " {words.clock(screen.seconds)} {words.share(seen, model.totals(built, people).weight)}"
+        )
+        if journeys[presses % 4 % people.size].clocks.get(row) is some(clock) {
+          expected.add(" {words.clock(clock)}")
+        }
+      }
+    }
+
+    expect shown[row] == expected
+  }
+}
+
+test "the travelers' results and the averages agree with a plain walk" (
+  strokes: PageOfStrokes,
+  sketches: FewTravelers,
+) {
+  (built, people) = everyday(strokes, sketches)
+  sums = model.totals(built, people)
+  shown = panel_rows(after_keys("3", model.plan_of(built, people)))
+  for at, person in people {
+    made = model.journey(built, person.traits)
+    ending: Text = if made.is_sent_to_desk {
+      "desk after {made.clocks.size.with_noun("screen", "screens")}"
+    } else {
+      "finishes"
+    }
+
+    times = "{words.clock(made.seconds)} {words.clock(made.wasted)}"
+    share = words.share(person.weight, sums.weight)
+    expect shown[at] == "{person.name} {person.weight} {share} {times} {made.repeats} {ending}"
+  }
+
+  averages = [
+    words.verdict(model.faults(built).size),
+    words.average(sums.seconds, sums.weight, " s"),
+    words.average(sums.wasted_seconds, sums.weight, " s"),
+    words.average(sums.repeats, sums.weight),
+    words.share(sums.sent_to_desk, sums.weight),
+  ]
+  compared = panel_rows(after_keys("4", model.plan_of(built, people)))
+  expect compared[0].starts_with("A {averages.join(" ")}") and compared.has(words.summary(sums))
 }
 
 // Commands, and the fillings of forms, which random letters would seldom make.
