@@ -1,9 +1,12 @@
 // An arrangement as a Markdown document, to hand to whoever builds the kiosk.
-import ./flow { route }
-import ./kiosk { Traveler }
+part export_spec
+
+import ./flow { named, route }
+import ./kiosk { Condition, Screen, Traveler }
+import ./outline { Entry, Row, Step, rows }
 import ./plan { Arrangement, Plan }
 import ./rules { keeps_rules }
-import ./study { Study }
+import ./study { Study, follows }
 import ./words
 
 // Returns none if the arrangement breaks a rule.
@@ -11,27 +14,58 @@ pub fn document(whole: Plan, arrangement: Arrangement) -> Text? {
   claim (result is not none)
     == every traits: List<Text> { keeps_rules(route(whole.screens, arrangement.steps, traits)) }
 
+  // Its flow is the outline that was checked: the same lines, in order, under the same branches.
+  claim if result is some(text) {
+    flow_section(whole.screens, arrangement).is_prefix_of(text.bytes)
+  }
+
   studied = Study.new(whole, arrangement)
   if not studied.problems.is_empty() { return none }
-  "# {escaped(arrangement.name)}\n\n## Flow\n\n{flow_list(studied)}\n## Travelers\n\n{traveler_table(whole.travelers, studied)}\n{words.summary(studied.report.totals)}\n"
+  list = flow_list(studied, proof_only(whole.screens), proof_only(arrangement.steps))
+  results = "{traveler_table(whole.travelers, studied)}\n{words.summary(studied.report.totals)}\n"
+  "# {escaped(arrangement.name)}\n\n## Flow\n\n{list}\n## Travelers\n\n{results}"
 }
 
-fn flow_list(studied: Study) -> Text {
+// `screens` and `steps` are what was studied.
+fn flow_list(
+  studied: Study,
+  screens: ProofOnly<List<Screen>>,
+  steps: ProofOnly<List<Step>>,
+) -> Text {
+  proved require follows(studied, screens, rows(steps))
+  claim result.bytes == bullets(screens, rows(steps))
+
   var list = ""
   for at, line in studied.lines {
+    invariant list.bytes == bullets(screens, rows(steps)[..at])
+
     item = match line.entry {
-      :branch(condition) => "*Only travelers {escaped(words.condition(condition))}:*"
-      :screen(name) => {
-        screen =
-          studied.stops[studied.stop_of_line[at] else panic("each screen's line has a stop")].screen
-        "**{escaped(name)}** ({words.clock(screen.seconds)}): {escaped(words.duties(screen))}"
+      :branch(condition) => branch_item(condition)
+      :screen(_) => {
+        stop = studied.stop_of_line[at] else panic("each screen's line has a stop")
+        screen_item(studied.stops[stop].screen)
       }
     }
 
+    prove item.bytes == item_text(screens, rows(steps)[at].entry)
     list.add("{"  ".repeat(line.depth())}- {item}\n")
   }
 
   list
+}
+
+fn branch_item(when: Condition) -> Text {
+  claim result.bytes == branch_text(when)
+
+  "*Only travelers {escaped(words.condition(when))}:*"
+}
+
+fn screen_item(screen: Screen) -> Text {
+  claim result.bytes == screen_text(screen)
+
+  duties = words.duties(screen)
+  prove duties.bytes == duties_text(screen)
+  "**{escaped(screen.name)}** ({words.clock(screen.seconds)}): {escaped(duties)}"
 }
 
 fn traveler_table(travelers: [Traveler], studied: Study) -> Text {
@@ -55,8 +89,12 @@ fn traveler_table(travelers: [Traveler], studied: Study) -> Text {
 
 // Keeps a name from being read as markup.
 fn escaped(text: Str) -> Text {
+  claim result.bytes == escaped_text(text.bytes)
+
   var safe = ""
   for char in text.chars {
+    invariant safe.bytes + escaped_text(_rest.bytes) == escaped_text(text.bytes)
+
     if char is '\\' | '`' | '*' | '_' | '[' | ']' | '<' | '>' | '|' | '#' | '&' | '~' {
       safe.push('\\')
     }
