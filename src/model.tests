@@ -136,8 +136,9 @@ pub data Journey {
   clocks: Map<Size, Int> = Map(),
   seconds: Int = 0,
   wasted: Int = 0,
-  repeats: Int = 0,
-  is_sent_to_desk: Bool = false,
+  repeats: List<Text> = [],
+  // The screen that sent them to a desk.
+  desk: Text? = none,
 }
 
 pub fn journey(built: Kiosk, traits: [Text]) -> Journey {
@@ -146,18 +147,18 @@ pub fn journey(built: Kiosk, traits: [Text]) -> Journey {
     screen = sight.screen
     so_far.seconds += screen.seconds
     so_far.clocks[sight.row] = so_far.seconds
-    again = screen.collects.count(fact => asked.has(fact))
+    again = screen.collects.filter(fact => asked.has(fact))
     asked.extend(screen.collects)
-    so_far.repeats += again
-    if 0 < again
-        and again == screen.collects.size
+    so_far.repeats.append(again.map(fact => "{fact} at {screen.name}"))
+    if 0 < again.size
+        and again.size == screen.collects.size
         and not screen.prints
         and screen.turns_away.size == 0 {
       so_far.wasted += screen.seconds
     }
 
     if screen.turns_away.any(name => traits.has(name)) {
-      return Journey { ..so_far, wasted: so_far.seconds, is_sent_to_desk: true }
+      return Journey { ..so_far, wasted: so_far.seconds, desk: screen.name }
     }
   }
 
@@ -171,8 +172,8 @@ pub fn totals(built: Kiosk, people: [Traveler]) -> Totals {
     sums.weight += weight
     sums.seconds += weight * made.seconds
     sums.wasted_seconds += weight * made.wasted
-    sums.repeats += weight * made.repeats
-    if made.is_sent_to_desk { sums.sent_to_desk += weight }
+    sums.repeats += weight * made.repeats.size
+    if made.desk is not none { sums.sent_to_desk += weight }
   }
 
   sums

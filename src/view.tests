@@ -115,7 +115,7 @@ test "the travelers' results and the averages agree with a plain walk" (
   shown = panel_rows(after_keys("3", model.plan_of(built, people)))
   for at, person in people {
     made = model.journey(built, person.traits)
-    ending: Text = if made.is_sent_to_desk {
+    ending: Text = if made.desk is not none {
       "desk after {made.clocks.size.with_noun("screen", "screens")}"
     } else {
       "finishes"
@@ -123,7 +123,7 @@ test "the travelers' results and the averages agree with a plain walk" (
 
     times = "{words.clock(made.seconds)} {words.clock(made.wasted)}"
     share = words.share(person.weight, sums.weight)
-    expect shown[at] == "{person.name} {person.weight} {share} {times} {made.repeats} {ending}"
+    expect shown[at] == "{person.name} {person.weight} {share} {times} {made.repeats.size} {ending}"
   }
 
   averages = [
