@@ -3,8 +3,12 @@ import file_changes { Snapshot }
 import io
 import ./plan { Plan, Refusal }
 
-// `seen` is what the file held when this program last read or wrote it.
-pub type PlanFile { seen: Snapshot }
+pub type PlanFile {
+  // What the file held when this program last read or wrote it.
+  seen: Snapshot,
+  // The contents of a save that failed. It may have failed after the file was replaced.
+  unconfirmed: List<u8>? = none,
+}
 
 // The plan is none if there's no such file yet.
 pub fn open(path: Path) -> (PlanFile, Plan?) {
@@ -15,9 +19,19 @@ pub fn open(path: Path) -> (PlanFile, Plan?) {
 
 // Fails with `changed` if someone else has changed the file.
 pub fn PlanFile.save(edit self, path: Path, version: Plan) fails io.Error {
-  text = version.to_json()
-  @seen.replace_if_unchanged(path, text)
-  @seen = Snapshot { bytes: text.into_bytes() }
+  if @unconfirmed is some(ours) {
+    found = file_changes.snapshot(path)
+    if found.bytes == ours { @seen = found }
+    @unconfirmed = none
+  }
+
+  contents = version.to_json().into_bytes()
+  @seen.replace_if_unchanged(path, contents) catch e {
+    if e.reason is not :changed { @unconfirmed = contents }
+    fail e
+  }
+
+  @seen = Snapshot { bytes: contents }
 }
 
 // Lets the next save replace what the file holds now.

@@ -21,3 +21,28 @@ test "whatever fails, the file has the old plan or the new, and the new if the s
   found = open("plan.json").1
   expect found == Plan.sample() or (found == Plan {} and not is_saved)
 }
+
+test "a save that failed can be tried again, and isn't taken for a colleague's" {
+  var file = open("plan.json").0
+  simulate(
+    () => for version in [Plan.sample(), Plan { screens: Plan.sample().screens }] {
+      file.save("plan.json", version) catch _ {}
+    }
+  )
+
+  later = Plan { ..Plan.sample(), travelers: [] }
+  expect file.save("plan.json", later) succeeds
+  expect open("plan.json").1 == later
+}
+
+test "whatever fails, a colleague's change is never overwritten" {
+  var file = open("plan.json").0
+  theirs = Plan { ..Plan.sample(), travelers: [] }
+  simulate(() => {
+    file.save("plan.json", Plan.sample()) catch _ {}
+  })
+
+  Fs.files["plan.json"] = theirs.to_json().into_bytes()
+  simulate(() => for _ in 0..2 { expect file.save("plan.json", Plan.sample()) fails _ })
+  expect open("plan.json").1 == theirs
+}
