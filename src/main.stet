@@ -63,7 +63,7 @@ fn export_flow(edit state: App, options: Options, may_replace: Bool) {
     reason: "Not exported: it breaks a rule. Press n in the outline to see where.",
   }
 
-  if io.is_same_file(path, options.file.path()) {
+  if is_plan_file(path, options.file.path()) {
     fail Refusal { reason: "Not exported: that would replace the plan itself." }
   }
 
@@ -77,6 +77,11 @@ fn export_flow(edit state: App, options: Options, may_replace: Bool) {
   }
 
   state.tell("Exported to {path.display()}.")
+}
+
+// A new plan has no file yet, and `is_same_file` is false for a missing one.
+fn is_plan_file(path: Path, plan_path: Path) -> Bool {
+  io.is_same_file(path, plan_path) or io.is_within(path, plan_path)
 }
 
 // Takes over the terminal, runs the view until it ends, and then puts the terminal back.

@@ -159,3 +159,14 @@ test "an export never replaces the plan, and one that fails says why" with scena
     expect read_file("plan.json") == `{}`
   })
 }
+
+test "an export doesn't take the place of a plan that has no file yet" with scenarios {
+  scenarios.run(main, autostart: false, () => {
+    process = launch("flow.md")
+    press(process, "x", "would replace the plan itself")
+    expect read_file("flow.md") is none
+    press(process, "3aAnn\t1\r", "finishes")
+    process.type_text("q")
+    expect process.wait_for_exit(1s) == 0
+  })
+}
