@@ -26,6 +26,10 @@ Options is cli.Cli { file as "FILE", export as "--export OUT" }
 const time_to_stop = 5s
 const save_interval = 250ms
 
+// The plan's file is only written by a save that looks for a colleague's change, and any other file
+// only by an export.
+claim never uses files except [plan_file.open, PlanFile.save, PlanFile.allow_overwrite, export_flow]
+
 type State { app: App, file: PlanFile }
 
 fn State.save(edit self, path: Path) {
@@ -58,6 +62,22 @@ fn State.do_request(edit self, options: Options) {
 }
 
 fn export_flow(edit state: App, options: Options, may_replace: Bool) {
+  // All that's written is a checked document, and a file is replaced only with the user's leave.
+  claim before io.save(target, contents) {
+    may_replace
+      and last is_plan_file(target, _) returned false
+      and last export.document(_, _) returned some(text)
+      and contents == text.bytes
+  }
+
+  claim before io.save_new(target, contents) {
+    last is_plan_file(target, _) returned false
+      and last export.document(_, _) returned some(text)
+      and contents == text.bytes
+  }
+
+  claim never uses files except [files.read, io.save, io.save_new]
+
   path: Path = if options.export is some(file) { file.path() } else { "flow.md" }
   document = export.document(state.plan, state.arrangement()) else fail Refusal {
     reason: "Not exported: it breaks a rule. Press n in the outline to see where.",

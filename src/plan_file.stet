@@ -12,6 +12,8 @@ pub type PlanFile {
 
 // The plan is none if there's no such file yet.
 pub fn open(path: Path) -> (PlanFile, Plan?) {
+  claim never uses files except [file_changes.snapshot]
+
   seen = file_changes.snapshot(path) catch e { fail Refusal { reason: "{e}" } }
   found: Plan? = if seen.bytes is some(bytes) { Plan.from_json(bytes) } else { none }
   (PlanFile { seen }, found)
@@ -19,6 +21,15 @@ pub fn open(path: Path) -> (PlanFile, Plan?) {
 
 // Fails with `changed` if someone else has changed the file.
 pub fn PlanFile.save(edit self, path: Path, version: Plan) fails io.Error {
+  // It replaces only what we last saw there, or what we tried to write ourselves.
+  claim before Snapshot.replace_if_unchanged(expected, _, _) {
+    expected.bytes == (old self).seen.bytes
+      or (expected.bytes is not none and expected.bytes == (old self).unconfirmed)
+  }
+
+  claim if succeeds { Snapshot.replace_if_unchanged returned _ }
+  claim never uses files except [file_changes.snapshot, Snapshot.replace_if_unchanged]
+
   if @unconfirmed is some(ours) {
     found = file_changes.snapshot(path)
     if found.bytes == ours { @seen = found }
@@ -35,4 +46,8 @@ pub fn PlanFile.save(edit self, path: Path, version: Plan) fails io.Error {
 }
 
 // Lets the next save replace what the file holds now.
-pub fn PlanFile.allow_overwrite(edit self, path: Path) { @seen = file_changes.snapshot(path) }
+pub fn PlanFile.allow_overwrite(edit self, path: Path) {
+  claim never uses files except [file_changes.snapshot]
+
+  @seen = file_changes.snapshot(path)
+}
