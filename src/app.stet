@@ -25,27 +25,37 @@ pub type SaveTrouble = changed_by_another | failed(Text)
 pub type Request = overwrite_plan | export(may_replace: Bool)
 
 // The whole state is copied at each key, so the large parts are frozen.
-pub data App {
-  plan: Frozen<Plan>,
+pub type App {
+  pub readonly plan: Frozen<Plan>,
   // One for each arrangement.
-  studies: List<Frozen<Study>>,
-  tab: Tab = :outline,
-  cursor: Cursor = Cursor {},
-  past: List<Snapshot> = [],
-  future: List<Snapshot> = [],
-  is_saved: Bool = true,
-  save_trouble: SaveTrouble? = none,
-  request: Request? = none,
-  is_help_open: Bool = false,
-  form: Form? = none,
+  pub readonly studies: List<Frozen<Study>>,
+  pub tab: Tab = :outline,
+  pub cursor: Cursor = Cursor {},
+  pub past: List<Snapshot> = [],
+  pub future: List<Snapshot> = [],
+  pub is_saved: Bool = true,
+  pub save_trouble: SaveTrouble? = none,
+  pub request: Request? = none,
+  pub is_help_open: Bool = false,
+  pub form: Form? = none,
   // The name of a file that an export would replace, while the user is asked about that.
-  export_conflict: Text? = none,
+  pub export_conflict: Text? = none,
   // This is shown until the next key.
-  notice: Notice? = none,
+  pub notice: Notice? = none,
+}
+  // No figure goes stale.
+  claim are_current(@studies, @plan)
+
+spec fn are_current(studies: [Frozen<Study>], version: Plan) -> Bool {
+  studies.size == version.arrangements.size and every at, arrangement in version.arrangements {
+    studies[at].value == Study.new(version.screens, version.travelers, arrangement.steps)
+  }
 }
 
 pub fn App.new(take plan: Plan) -> App {
-  studies = plan.arrangements.map(arrangement => Frozen.of(Study.new(plan, arrangement)))
+  studies = plan.arrangements.map(
+    arrangement => Frozen.of(Study.new(plan.screens, plan.travelers, arrangement.steps))
+  )
   App { plan: Frozen.of(plan), studies }
 }
 
@@ -101,7 +111,7 @@ fn App.adopt(edit self, take version: Frozen<Plan>) {
 fn App.study_for(self, version: Plan, arrangement: Arrangement) -> Frozen<Study> {
   has_same_parts = version.screens == @plan.screens and version.travelers == @plan.travelers
   if has_same_parts and @plan.arrangements.find(arrangement) is some(at) { return @studies[at] }
-  Frozen.of(Study.new(version, arrangement))
+  Frozen.of(Study.new(version.screens, version.travelers, arrangement.steps))
 }
 
 pub fn App.select_arrangement(edit self, position: Size) {

@@ -19,7 +19,7 @@ pub fn document(whole: Plan, arrangement: Arrangement) -> Text? {
     flow_section(whole.screens, arrangement).is_prefix_of(text.bytes)
   }
 
-  studied = Study.new(whole, arrangement)
+  studied = Study.new(whole.screens, whole.travelers, arrangement.steps)
   if not studied.problems.is_empty() { return none }
   list = flow_list(studied, proof_only(whole.screens), proof_only(arrangement.steps))
   results = "{traveler_table(whole.travelers, studied)}\n{words.summary(studied.report.totals)}\n"

@@ -122,7 +122,9 @@ fn run_on_screen(edit state: State, options: Options) -> ui.Ending {
 fn start(options: Options) -> State {
   (file, found) = plan_file.open(options.file.path())
   if found is none and options.sample {
-    return State { app: App { ..App.new(Plan.sample()), is_saved: false }, file }
+    var sample = App.new(Plan.sample())
+    sample.is_saved = false
+    return State { app: sample, file }
   }
 
   State { app: App.new(found else Plan {}), file }

@@ -1,8 +1,7 @@
 // All that's worked out about one arrangement, so that drawing it computes nothing.
 import ./flow { Stop, named, route, screen_rows, stand_for }
 import ./kiosk { Screen, Traveler }
-import ./outline { Line, Row, lists, rows }
-import ./plan { Arrangement, Plan }
+import ./outline { Line, Row, Step, lists, rows }
 import ./report { Outcome, Report, adds_up, is_outcome_of }
 import ./rules { Problem, keeps_rules }
 import ./trip { goes_through, reaches, time_at, visited }
@@ -41,42 +40,42 @@ pub spec fn weight_reaching(stops: [Stop], at: Int, travelers: [Traveler]) -> In
   travelers.sum(traveler => if reaches(stops, at, traveler.traits) { traveler.weight } else { 0 })
 }
 
-pub fn Study.new(whole: Plan, arrangement: Arrangement) -> Study {
-  claim follows(result, whole.screens, rows(arrangement.steps))
+pub fn Study.new(screens: [Screen], travelers: [Traveler], steps: [Step]) -> Study {
+  claim follows(result, screens, rows(steps))
 
   // An arrangement has problems exactly when some route breaks a rule.
   claim result.problems.is_empty()
-    == every traits: List<Text> { keeps_rules(route(whole.screens, arrangement.steps, traits)) }
+    == every traits: List<Text> { keeps_rules(route(screens, steps, traits)) }
 
   // Each traveler's time is the sum of the screens on their route, up to a check that rejects them.
-  claim result.report.outcomes.size == whole.travelers.size
-  claim every at, traveler in whole.travelers {
+  claim result.report.outcomes.size == travelers.size
+  claim every at, traveler in travelers {
     result.report.outcomes[at].trip.seconds
-      == visited(route(whole.screens, arrangement.steps, traveler.traits), traveler.traits)
+      == visited(route(screens, steps, traveler.traits), traveler.traits)
         .sum(screen => screen.seconds)
   }
 
   // Their ending, waste and repeated questions are that route's too, and count by their weight.
-  claim every at, traveler in whole.travelers {
+  claim every at, traveler in travelers {
     is_outcome_of(
       result.report.outcomes[at],
       result.stops,
-      route(whole.screens, arrangement.steps, traveler.traits),
+      route(screens, steps, traveler.traits),
       traveler.traits,
     )
   }
 
-  claim adds_up(result.report.totals, result.report.outcomes, whole.travelers)
+  claim adds_up(result.report.totals, result.report.outcomes, travelers)
 
   // Seen is the weight of the travelers who reach that stop.
   claim result.audience.size == result.stops.size
   claim every at, weight in result.audience {
-    weight == weight_reaching(result.stops, at, whole.travelers)
+    weight == weight_reaching(result.stops, at, travelers)
   }
 
-  lines = outline.lines(arrangement.steps)
-  stops = flow.lay_out(whole.screens, arrangement.steps)
-  spec outline_rows = rows(arrangement.steps)
+  lines = outline.lines(steps)
+  stops = flow.lay_out(screens, steps)
+  spec outline_rows = rows(steps)
   prove every at, row in outline_rows {
     if row.entry is :screen(_) {
       screen_rows(outline_rows).get(screen_rows(outline_rows[..at]).size) == row
@@ -87,12 +86,12 @@ pub fn Study.new(whole: Plan, arrangement: Arrangement) -> Study {
     lines[..at].count(line => line.entry is :screen(_)) == screen_rows(outline_rows[..at]).size
   }
 
-  results = report.run(stops, whole.travelers)
+  results = report.run(stops, travelers)
   Study {
     lines,
     stops,
     stop_of_line: number_screens(lines),
-    audience: weigh_audience(stops, whole.travelers, results.outcomes),
+    audience: weigh_audience(stops, travelers, results.outcomes),
     problems: rules.find_problems(stops),
     report: results,
   }

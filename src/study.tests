@@ -1,8 +1,9 @@
+import ./plan { Plan }
 import ./words
 
 fn sample_study(arrangement: Size) -> Study {
   sample = Plan.sample()
-  Study.new(sample, sample.arrangements[arrangement])
+  Study.new(sample.screens, sample.travelers, sample.arrangements[arrangement].steps)
 }
 
 test "the sample's times are as worked out by hand" {
