@@ -61,17 +61,46 @@ pub fn repeats(outcome: Outcome, stops: [Stop]) -> Text {
   outcome.repeats.map(repeat => "{repeat.fact} at {stops[repeat.stop].screen.name}").join(", ")
 }
 
+// `rounded` is the whole number that's nearest to amount / weight, with halves going up.
+pub spec fn is_nearest(rounded: Int, amount: Int, weight: Int) -> Bool {
+  -weight < 2 * (rounded * weight - amount) <= weight
+}
+
 // An average to one decimal place, with halves rounded up. With no travelers there isn't one.
 pub fn average(total: i128, weight: i128, unit: Str = "") -> Text {
+  claim if total >= 0 and weight > 0 {
+    any tenths: i128 {
+      is_nearest(tenths, 10 * total, weight) and result == "{tenths / 10}.{tenths % 10}{unit}"
+    }
+  }
+
   if weight == 0 { return "-" }
   tenths = (total * 20 + weight) / (weight * 2)
+  prove if total >= 0 and weight > 0 { is_nearest(tenths, 10 * total, weight) }
   "{tenths / 10}.{tenths % 10}{unit}"
 }
 
 // Rounding never turns a few travelers into nobody, or most of them into everybody.
 pub fn share(part: i128, weight: i128) -> Text {
+  claim if 0 <= part <= weight and weight > 0 {
+    (result == "0%") == (part == 0) and (result == "100%") == (part == weight)
+  }
+
+  claim if 0 <= part <= weight and weight > 0 {
+    any percent: i128 {
+      is_nearest(percent, 100 * part, weight)
+        and (result == "{percent}%"
+          or (percent == 0 and result == "<1%")
+          or (percent == 100 and result == ">99%"))
+    }
+  }
+
   if weight == 0 { return "-" }
   percent = (part * 200 + weight) / (weight * 2)
+  prove if 0 <= part <= weight {
+    is_nearest(percent, 100 * part, weight) and 0 <= percent <= 100
+  }
+
   if percent == 0 and part > 0 { return "<1%" }
   if percent == 100 and part < weight { return ">99%" }
   "{percent}%"
