@@ -46,14 +46,47 @@ pub spec fn is_harmed(stops: [Stop], who: [Condition]) -> Bool {
   }
 }
 
+// What the problem says does happen, at the stop that it names, to everyone who meets `who`.
+pub spec fn is_accurate(stops: [Stop], problem: Problem) -> Bool {
+  problem.stop < stops.size and every traits: List<Text> {
+    if meets_all(problem.who, traits) { happens(stops, problem.stop, problem.fault, traits) }
+  }
+}
+
+pub spec fn happens(stops: [Stop], at: Int, fault: Fault, traits: [Text]) -> Bool {
+  0 <= at < stops.size and meets_all(stops[at].conditions, traits) and match fault {
+    :missing_fact(fact) =>
+      stops[at].screen.needs.has(fact) and not is_collected(stops[..at], fact, traits)
+    :printed_before(check) => stops[at].screen.prints
+      and at < check < stops.size
+      and meets_all(stops[check].conditions, traits)
+      and stops[check].screen.turns_away.size > 0
+  }
+}
+
+pub spec fn is_flagged_if_broken(stops: [Stop], at: Int, problems: [Problem]) -> Bool {
+  (any problem in problems { problem.stop == at }) or every traits: List<Text> {
+    is_ready_at(stops, at, traits) and is_safe_at(stops, at, traits)
+  }
+}
+
 pub fn find_problems(stops: [Stop]) -> List<Problem> {
   claim result.is_empty() == every traits: List<Text> { keeps_rules(shown(stops, traits)) }
 
-  claim every problem in result { is_harmed(stops, problem.who) }
+  claim every problem in result {
+    is_harmed(stops, problem.who) and is_accurate(stops, problem)
+  }
+
+  // Each stop where some route breaks a rule has a problem of its own.
+  claim every at in 0..stops.size { is_flagged_if_broken(stops, at, result) }
 
   var problems = List<Problem>()
   for at in 0..stops.size {
-    invariant every problem in problems { is_harmed(stops, problem.who) }
+    invariant every done in 0..at { is_flagged_if_broken(stops, done, problems) }
+    invariant every problem in problems {
+      is_harmed(stops, problem.who) and is_accurate(stops, problem)
+    }
+
     invariant if problems.is_empty() {
       every done in 0..at {
         every traits: List<Text> {
@@ -90,7 +123,11 @@ fn missing_facts(stops: [Stop], at: Size) -> List<Problem> {
     every traits: List<Text> { is_ready_at(stops, at, traits) }
   }
 
-  claim every problem in result { is_harmed(stops, problem.who) }
+  claim every problem in result {
+    is_harmed(stops, problem.who) and is_accurate(stops, problem)
+  }
+
+  claim every problem in result { problem.stop == at }
 
   var problems = List<Problem>()
   for fact in stops[at].screen.needs {
@@ -138,7 +175,11 @@ fn early_print(stops: [Stop], at: Size) -> Problem? {
     every traits: List<Text> { is_safe_at(stops, at, traits) }
   }
 
-  claim if result is some(problem) { is_harmed(stops, problem.who) }
+  claim if result is some(problem) {
+    is_harmed(stops, problem.who) and is_accurate(stops, problem)
+  }
+
+  claim if result is some(problem) { problem.stop == at }
 
   if not stops[at].screen.prints { return none }
   for later in reverse at + 1..stops.size {

@@ -28,6 +28,31 @@ spec fn is_safe_at(stops: [Stop], at: Int, traits: [Text]) -> Bool {
 proof fn ready_at_each_stop(stops: [Stop], traits: [Text]) {
   claim has_facts_ready(shown(stops, traits))
     == every at in 0..stops.size { is_ready_at(stops, at, traits) }
+
+  last = stops.last() else return
+  earlier = stops[..stops.size - 1]
+  ready_at_each_stop(earlier, traits)
+  prove every at in 0..earlier.size {
+    is_ready_at(stops, at, traits) == is_ready_at(earlier, at, traits)
+  }
+
+  if meets_all(last.conditions, traits) {
+    prove shown(stops, traits) == shown(earlier, traits) + [last.screen]
+    ready_with_one_more(shown(earlier, traits), last.screen)
+    prove every fact in last.screen.needs {
+      is_collected(earlier, fact, traits)
+        == any screen in shown(earlier, traits) { screen.collects.has(fact) }
+    }
+  } else {
+    prove shown(stops, traits) == shown(earlier, traits)
+  }
+}
+
+proof fn ready_with_one_more(route: [Screen], last: Screen) {
+  claim has_facts_ready(route + [last])
+    == (has_facts_ready(route) and every fact in last.needs {
+      any screen in route { screen.collects.has(fact) }
+    })
 }
 
 proof fn safe_at_each_stop(stops: [Stop], traits: [Text]) {

@@ -3,7 +3,7 @@ import ./flow { Stop, named, route, screen_rows, stand_for }
 import ./kiosk { Screen, Traveler }
 import ./outline { Line, Row, Step, lists, rows }
 import ./report { Outcome, Report, adds_up, is_outcome_of }
-import ./rules { Problem, keeps_rules }
+import ./rules { Problem, is_accurate, is_flagged_if_broken, keeps_rules }
 import ./trip { goes_through, reaches, time_at, visited }
 
 pub type Study {
@@ -46,6 +46,9 @@ pub fn Study.new(screens: [Screen], travelers: [Traveler], steps: [Step]) -> Stu
   // An arrangement has problems exactly when some route breaks a rule.
   claim result.problems.is_empty()
     == every traits: List<Text> { keeps_rules(route(screens, steps, traits)) }
+
+  claim every problem in result.problems { is_accurate(result.stops, problem) }
+  claim every at in 0..result.stops.size { is_flagged_if_broken(result.stops, at, result.problems) }
 
   // Each traveler's time is the sum of the screens on their route, up to a check that rejects them.
   claim result.report.outcomes.size == travelers.size
