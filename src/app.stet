@@ -73,6 +73,11 @@ pub fn App.refuse(edit self, refusal: Refusal) {
 
 // Every edit goes through here. One that's refused changes nothing.
 pub fn App.change(edit self, apply: fn(edit Plan) fails Refusal) fails Refusal {
+  claim if fails { identical(self, old self) }
+
+  // A plan that has changed is due to be saved, here and after an undo or a redo.
+  claim not @is_saved or (old @is_saved and @plan == old @plan)
+
   var draft = copy @plan.value
   apply(edit draft)
   draft.validate()
@@ -84,12 +89,16 @@ pub fn App.change(edit self, apply: fn(edit Plan) fails Refusal) fails Refusal {
 }
 
 pub fn App.undo(edit self) {
+  claim not @is_saved or (old @is_saved and @plan == old @plan)
+
   earlier = @past.pop() else return @tell("There's nothing to undo.")
   @future.push(Snapshot { ..earlier, plan: @plan })
   @restore(earlier)
 }
 
 pub fn App.redo(edit self) {
+  claim not @is_saved or (old @is_saved and @plan == old @plan)
+
   later = @future.pop() else return @tell("There's nothing to redo.")
   @past.push(Snapshot { ..later, plan: @plan })
   @restore(later)

@@ -33,6 +33,13 @@ claim never uses files except [plan_file.open, PlanFile.save, PlanFile.allow_ove
 type State { app: App, file: PlanFile }
 
 fn State.save(edit self, path: Path) {
+  // The plan counts as saved only once it has been.
+  claim if succeeds {
+    any PlanFile.save(_, _, version) returned _ { version == @app.plan.value }
+  } else {
+    @app.is_saved == old @app.is_saved
+  }
+
   @file.save(path, @app.plan)
   @app.is_saved = true
   @app.save_trouble = none
@@ -132,6 +139,9 @@ fn start(options: Options) -> State {
 
 // Returns false if the plan couldn't be saved, and was printed instead.
 fn save_or_print(edit state: State, path: Path) -> Bool {
+  claim result == state.app.is_saved
+  claim result or Console.print called
+
   if state.app.is_saved { return true }
   state.save(path) catch e {
     Console.print(state.app.plan.to_json())
