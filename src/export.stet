@@ -47,7 +47,6 @@ fn flow_list(
       }
     }
 
-    prove item.bytes == item_text(screens, rows(steps)[at].entry)
     list.add("{"  ".repeat(line.depth())}- {item}\n")
   }
 

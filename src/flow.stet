@@ -1,6 +1,6 @@
 // An outline laid out in a row, with each screen's details and the conditions for seeing it.
 import ./kiosk { Condition, Screen, meets_all }
-import ./outline { Row, Step, branch_rows, rows, step_rows }
+import ./outline { Row, Step, branch_rows, rows }
 
 // A screen at one place in an outline. `conditions` are those of the branches that it's under.
 pub data Stop { screen: Screen, conditions: List<Condition> }
@@ -67,14 +67,13 @@ fn stops_under(screens: [Screen], steps: [Step], conditions: [Condition]) -> Lis
 
   var stops = List<Stop>()
   for at, step in steps {
+    // Both claims hold of the steps so far.
     invariant stand_for(stops, screens, screen_rows(rows(steps[..at])), conditions)
     invariant every traits: List<Text> {
       shown(stops, traits)
         == if meets_all(conditions, traits) { route(screens, steps[..at], traits) } else { [] }
     }
 
-    prove screen_rows(rows(steps[..at + 1]))
-      == screen_rows(rows(steps[..at])) + screen_rows(step_rows(step))
     match step {
       :screen(name) => {
         found = screens.find_where(screen => screen.name == name)

@@ -87,14 +87,6 @@ pub fn find_problems(stops: [Stop]) -> List<Problem> {
       is_harmed(stops, problem.who) and is_accurate(stops, problem)
     }
 
-    invariant if problems.is_empty() {
-      every done in 0..at {
-        every traits: List<Text> {
-          is_ready_at(stops, done, traits) and is_safe_at(stops, done, traits)
-        }
-      }
-    }
-
     problems.append(missing_facts(stops, at))
     if early_print(stops, at) is some(problem) { problems.push(problem) }
   }

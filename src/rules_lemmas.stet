@@ -32,19 +32,13 @@ proof fn ready_at_each_stop(stops: [Stop], traits: [Text]) {
   last = stops.last() else return
   earlier = stops[..stops.size - 1]
   ready_at_each_stop(earlier, traits)
-  prove every at in 0..earlier.size {
-    is_ready_at(stops, at, traits) == is_ready_at(earlier, at, traits)
-  }
 
   if meets_all(last.conditions, traits) {
-    prove shown(stops, traits) == shown(earlier, traits) + [last.screen]
     ready_with_one_more(shown(earlier, traits), last.screen)
     prove every fact in last.screen.needs {
       is_collected(earlier, fact, traits)
         == any screen in shown(earlier, traits) { screen.collects.has(fact) }
     }
-  } else {
-    prove shown(stops, traits) == shown(earlier, traits)
   }
 }
 

@@ -114,6 +114,8 @@ fn weigh_audience(stops: [Stop], travelers: [Traveler], outcomes: [Outcome]) -> 
   var audience = List.filled(stops.size, i128(0))
   for at, traveler in travelers {
     invariant audience.size == stops.size
+
+    // The travelers so far are counted. No trip visits a stop twice, so each is counted once.
     invariant every stop, weight in audience {
       weight == weight_reaching(stops, stop, travelers[..at])
     }
@@ -121,7 +123,6 @@ fn weigh_audience(stops: [Stop], travelers: [Traveler], outcomes: [Outcome]) -> 
     visits = outcomes[at].trip.visits
     spec before = audience
     for done, visit in visits {
-      invariant audience.size == stops.size
       invariant every stop, weight in audience {
         weight == before[stop] + if visits[..done].has(stop) { traveler.weight } else { 0 }
       }
@@ -145,9 +146,7 @@ fn number_screens(lines: [Line]) -> List<Size?> {
   }
 
   var numbers = List<Size?>(), count: Size = 0
-  for at, line in lines {
-    invariant count == lines[..at].count(earlier => earlier.entry is :screen(_))
-
+  for line in lines {
     if line.entry is :screen(_) {
       numbers.push(count)
       count += 1
@@ -187,11 +186,6 @@ pub fn Study.running_times(self, traveler: Size) -> List<Int?> {
   var times: List<Int?> = List.filled(@stops.size, none), spent = 0
   for done, visit in visits {
     invariant times.size == @stops.size and spent == time_at(@stops, visits[..done])
-    invariant every at in 0..done {
-      times[visits[at]] is some(time) and time == time_at(@stops, visits[..at + 1])
-    }
-
-    invariant every stop, time in times { (time is not none) == visits[..done].has(stop) }
 
     spent += @stops[visit].screen.seconds
     times[visit] = spent

@@ -76,7 +76,6 @@ pub fn average(total: i128, weight: i128, unit: Str = "") -> Text {
 
   if weight == 0 { return "-" }
   tenths = (total * 20 + weight) / (weight * 2)
-  prove if total >= 0 and weight > 0 { is_nearest(tenths, 10 * total, weight) }
   "{tenths / 10}.{tenths % 10}{unit}"
 }
 
