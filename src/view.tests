@@ -69,15 +69,11 @@ fn panel_rows(state: App) -> List<Text> {
     .map(line => "{line.trim_prefix("│").cut_text("││").0.trim_suffix("│").trim()}")
 }
 
-test "each line's mark, Time, Seen and Clock agree with a plain walk" (
-  strokes: PageOfStrokes,
-  sketches: FewTravelers,
-  presses: u8,
-) {
-  (built, people) = everyday(strokes, sketches)
+// Expects each line of the outline, while the traveler at position `followed` is followed.
+fn check_outline(built: Kiosk, people: [Traveler], followed: Size) {
   journeys = people.map(person => model.journey(built, person.traits))
   faults = model.faults(built)
-  shown = panel_rows(after_keys("t".repeat(presses % 4), model.plan_of(built, people)))
+  shown = panel_rows(after_keys("t".repeat(followed), model.plan_of(built, people)))
   for row, line in model.rows(built.steps) {
     mark = if faults.any(fault => fault.0 == row) { "✗ " } else { "" }
     var expected = mark + "│ ".repeat(line.under.size)
@@ -96,7 +92,7 @@ test "each line's mark, Time, Seen and Clock agree with a plain walk" (
         expected.add(
           " {words.clock(screen.seconds)} {words.share(seen, model.totals(built, people).weight)}"
         )
-        if journeys[presses % 4 % people.size].clocks.get(row) is some(clock) {
+        if journeys[followed].clocks.get(row) is some(clock) {
           expected.add(" {words.clock(clock)}")
         }
       }
@@ -104,6 +100,20 @@ test "each line's mark, Time, Seen and Clock agree with a plain walk" (
 
     expect shown[row] == expected
   }
+}
+
+test "each line's mark, Time, Seen and Clock agree with a plain walk" (
+  strokes: PageOfStrokes,
+  sketches: FewTravelers,
+) {
+  (built, people) = everyday(strokes, sketches)
+  for followed in 0..people.size { check_outline(built, people, followed) }
+}
+
+test "the sample's columns agree with a plain walk, whoever is followed" {
+  sample = Plan.sample()
+  built = Kiosk { screens: sample.screens, steps: sample.arrangements[each(0..2)].steps }
+  check_outline(built, sample.travelers, each(0..8))
 }
 
 test "the travelers' results and the averages agree with a plain walk" (
