@@ -32,8 +32,14 @@ pub spec fn was_given(fact: Text, seen: [Screen]) -> Bool {
 pub spec fn asked_again(seen: [Screen]) -> [(Text, Text)] {
   last = seen.last() else return []
   earlier = seen[..seen.size - 1]
-  asked_again(earlier)
-    + last.collects.filter(fact => was_given(fact, earlier)).map(fact => (fact, last.name))
+  asked_again(earlier) + asked_again_by(last.name, last.collects, earlier)
+}
+
+pub spec fn asked_again_by(name: Text, facts: [Text], earlier: [Screen]) -> [(Text, Text)] {
+  fact = facts.last() else return []
+  others = facts[..facts.size - 1]
+  is_repeat = was_given(fact, earlier) or others.has(fact)
+  asked_again_by(name, others, earlier) + if is_repeat { [(fact, name)] } else { [] }
 }
 
 // The time on screens that do nothing but ask for facts that were already given.
@@ -155,12 +161,23 @@ fn outcome_of(stops: [Stop], traits: [Text]) -> Outcome {
 
     screen = stops[stop].screen
     if only_repeats(screen, given) { needless_seconds += screen.seconds }
-    again = screen.collects.filter(fact => given.has(fact))
-    prove again == screen.collects.filter(fact => was_given(fact, seen[..at]))
-    prove asked_again(seen[..at + 1])
-      == asked_again(seen[..at]) + again.map(fact => (fact, screen.name))
-    repeats.append(again.map(fact => Repeat { stop, fact }))
-    given.extend(screen.collects)
+    spec before = given
+    spec count = repeats.size
+    for done, fact in screen.collects {
+      invariant every other: Text {
+        given.has(other) == (before.has(other) or screen.collects[..done].has(other))
+      }
+
+      invariant repeats.size >= count
+        and (repeats.size > count or done == 0 or not before.has(screen.collects[0]))
+      invariant names_repeats(
+        repeats,
+        stops,
+        asked_again(seen[..at]) + asked_again_by(screen.name, screen.collects[..done], seen[..at]),
+      )
+
+      if not given.add(fact) { repeats.push(Repeat { stop, fact }) }
+    }
   }
 
   wasted_seconds = if journey.is_sent_to_desk { journey.seconds } else { needless_seconds }
