@@ -67,8 +67,9 @@ fn stops_under(screens: [Screen], steps: [Step], conditions: [Condition]) -> Lis
 
   var stops = List<Stop>()
   for at, step in steps {
-    // Both claims hold of the steps so far.
     invariant stand_for(stops, screens, screen_rows(rows(steps[..at])), conditions)
+
+    // For each traveler, the stops so far show the route through the steps so far.
     invariant every traits: List<Text> {
       shown(stops, traits)
         == if meets_all(conditions, traits) { route(screens, steps[..at], traits) } else { [] }

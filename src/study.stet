@@ -113,8 +113,6 @@ fn weigh_audience(stops: [Stop], travelers: [Traveler], outcomes: [Outcome]) -> 
 
   var audience = List.filled(stops.size, i128(0))
   for at, traveler in travelers {
-    invariant audience.size == stops.size
-
     // The travelers so far are counted. No trip visits a stop twice, so each is counted once.
     invariant every stop, weight in audience {
       weight == weight_reaching(stops, stop, travelers[..at])
