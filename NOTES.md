@@ -13,8 +13,10 @@
 3. An arrangement that keeps those two rules is never flagged.
 4. Each traveler's time is exactly the sum of the screens they visit, and they visit nothing after being sent to a desk.
 5. Travelers count in an average by how common they are.
-6. Moving lines around an outline never loses or duplicates one.
+6. Moving a line never loses or duplicates one, or changes the order or the branches of those that aren't moved with it.
 7. Nobody's work is lost unannounced: not ours when a save fails, and not a colleague's when we save.
+8. An exported flow lists the outline that was checked: the same screens, in the same order, under the same branches.
+9. A line's Seen is the share of travelers, by weight, who visit it, and a traveler's last Clock is their time.
 
 ## Other rules
 - A screen can't rely on a fact that it collects itself.
@@ -23,10 +25,11 @@
 - Each fact that a screen collects again is one repeated question. A screen that collects nothing, prints or checks is never waste for a traveler who finishes.
 - Durations (in seconds) and weights are whole numbers from 0 to 4,294,967,295. A traveler of weight 0 is shown, but left out of the averages.
 - Averages are rounded to a tenth, and shares to a percent, but only nobody is 0% and only everybody is 100%.
+- A figure that's too wide for its column, such as a Clock of 100 minutes or a weight of a million, is cut short with "…".
 - Facts and traits are in lower case and have no commas. Two screens, travelers or arrangements can't have names that differ only in case.
 - A screen can be used any number of times, and an edit to it shows everywhere. It can't be deleted while an outline uses it, and nor can the last arrangement.
 - Deleting a branch deletes what's under it. Undo goes back to the start of the session.
 - Branches nest up to 127 deep, which is as much as the file can hold.
 - A file that isn't a valid plan is reported and left alone. A new file isn't made until there's something in it.
-- If a save fails, a warning stays up and it's tried again. If someone else has changed the file, it isn't overwritten until the user presses W. A plan that's still unsaved at the end is printed, and the exit code is 1.
-- An export asks before it replaces a file, and never replaces the plan.
+- If a save fails, a warning stays up and it's tried again, even if the failed save had already replaced the file. If someone else has changed the file, it isn't overwritten until the user presses W. A plan that's still unsaved at the end is printed, and the exit code is 1.
+- An export asks before it replaces a file, and is never written to the plan's path, even before the plan has a file.

@@ -28,18 +28,38 @@ A line is marked ✗ if some route reaches it without a fact that it needs, or i
 The plan is a JSON file, in the form of src/sample.json.
 
 ## What's proved
-These hold for any outline and any mix of traits, and not only for the sample travelers.
+These hold for any outline and any mix of traits, and not only for the sample travelers. They're about calls that finish, and don't rule out a panic.
+
+**The rules of order**
 - An arrangement has no problems, and gets an export document, exactly when on every route each screen's facts were collected earlier and nothing prints ahead of a check. So nobody gets a printout and is turned away at a later screen.
-- The travelers named in a problem are a possible mix of traits, and their route does break a rule.
+- Each screen that breaks a rule on some route has a problem of its own. The travelers named in a problem are a possible mix of traits, and they do lack that fact there, or do get that printout ahead of that check. Wording a problem and drawing its ✗ are only tested.
+
+**The export**
+- The document's Flow is the outline that was checked: the same screens and branches, in the same order, each indented under its own branches. Each screen is given with its duration, what it needs and collects, whom it turns away and whether it prints. The table of results below it is only tested.
+- An export writes nothing but such a document. That it's the current arrangement's, and that the user is asked before a file is replaced, are only tested.
+
+**The figures**
 - Each traveler's time is exactly the sum of the screens on their route, up to and including the first check that turns them away.
-- The total behind the average time counts each traveler by their weight.
-- Nobody's wasted time is more than their time, and a trip that ends at a desk is all waste.
+- A trip that ends at a desk is all waste. Any other wastes exactly the time of the screens that only ask for facts that were already given. So nobody wastes more time than they spend, and someone who finishes with no repeated question wastes none.
+- A traveler's repeated questions are exactly the facts that are collected from them again, each with the screen that asks.
+- The totals behind the average time, the wasted time, the repeated questions and the share sent to a desk count each traveler by their weight.
+- A line's Seen comes from the weight of just those travelers who visit it. Its Clock is the traveler's time so far, only the lines that they visit have one, and the last Clock is their time.
+- An average is rounded to the nearest tenth and a share to the nearest percent, but only nobody is 0% and only everybody is 100%.
+- No figure goes stale: the figures kept for each arrangement are always those of the plan as it is now.
+
+These proofs stop at the figures. That each one is drawn in the right row and column is only tested.
+
+**Moving and saving**
+- A move loses and duplicates no line. The line arrives with all that's under it, and the others keep their order and their branches. Which line a key moves, and where to, are only tested.
+- An edit, an undo or a redo that changes the plan leaves it due to be saved, and a save that fails leaves it due.
+- Only a save and an export write files. A save asks to replace only the contents that it last read or wrote, or tried to write, and W reads them afresh. Comparing them is the library's job, and that can miss a write that another kind of program makes at the same instant.
 
 ## What's only tested
-- Against a plain model, on generated outlines: which screen and fact a problem names, repeated questions, the waste of those who finish, and the other weighted totals.
-- On generated moves and keys: that moving lines loses none, that undo leads back to the start, and that no figure goes stale.
-- On a simulated machine: saving, with crashes, a full disk and two people at once, and writing the export.
-- By examples: rounding, and what the terminal and the export show.
+- Against a plain model, on generated plans whose screens need, collect and turn away several things each: where a move lands; adding, deleting and changing lines; and the marks and figures in the Outline, Travelers and Compare tabs and in the export's table.
+- By reading generated exports back: that a reader finds the same flow, even with markup in the screens' names, and that it keeps both rules.
+- On generated plans and keys: that a plan reads back as it was saved, that no key crashes it, and that undo leads back to the start.
+- On a simulated machine: saving, with crashes, a full disk, retries and two people at once; printing a plan that can't be saved; and writing the export, but never to the plan's path.
+- By examples: the forms, the wording, and the rest of what the terminal shows.
 
 Names, and that each screen in an outline is listed, are checked at run time, on each load and edit.
 
@@ -52,6 +72,8 @@ Moving a line takes under 0.1 s in an outline of 1,000 screens with 200 traveler
 | flow, trip, report | What a route is, one traveler's trip, and waste and averages |
 | rules, search | The two rules of order, and the search for a traveler who breaks one |
 | study, words, export | All the findings on an arrangement, their wording, and the Markdown |
+| rules_lemmas, export_spec | What only the proofs use: the rules for one screen at a time, and the text of an export's flow |
 | app, edits, forms | The state of the interface, and what the user can do to it |
 | view, the four tabs, dialogs, help, widgets | The terminal and its keys |
 | main, plan_file | Starting, saving and writing the export |
+| model.tests | Generated kiosks, and the plain model that the tests compare with |
