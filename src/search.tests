@@ -18,3 +18,17 @@ test "traits that don't matter aren't tried in every mix" {
 
   expect avoid([], nests) is none
 }
+
+test "choices that have no part in a dead end aren't tried again" {
+  var nests = List<Nest>()
+  for n in 0..40 {
+    nests.push([:has("a{n}"), :has("b{n}")])
+    nests.push([:lacks("a{n}"), :has("c{n}")])
+  }
+
+  for bags in [Condition.has("bags"), Condition.lacks("bags")] {
+    for pet in [Condition.has("pet"), Condition.lacks("pet")] { nests.push([bags, pet]) }
+  }
+
+  expect avoid([], nests) is none
+}
