@@ -63,7 +63,7 @@ These proofs stop at the figures. That each one is drawn in the right row and co
 
 Names, and that each screen in an outline is listed, are checked at run time, on each load and edit.
 
-Moving a line takes under 0.1 s in an outline of 1,000 screens with 200 travelers. The check of facts is exact, so an outline that's contrived to tangle dozens of traits can make it very slow.
+Moving a line takes under 0.1 s in a typical outline of 1,000 screens with 200 travelers. The check of facts is exact, and no key works while it runs. It takes about 3 s if 500 screens need a fact that's collected under each of 100 traits, and an outline that's contrived to tangle dozens of traits can make it far slower.
 
 ## Where things are
 | In src/ | What it has |

@@ -32,12 +32,46 @@ pub fn avoid(known: [Condition], nests: [Nest]) -> List<Condition>? {
     }
   }
 
-  open = nests.filter(nest => not rules_out(known, nest))
-  if open.is_empty() { return copy known }
-  if open.any(nest => nest.all(condition => known.has(condition))) { return none }
+  if explore(known, nests) is :way_past(found) { found } else { none }
+}
 
+// A dead end has those of the known conditions that lead to it.
+type Finding = way_past(List<Condition>) | dead_end(List<Condition>)
+
+fn explore(known: [Condition], nests: [Nest]) -> Finding {
+  proved require is_possible(known)
+  claim if result is :way_past(found) {
+    is_possible(found)
+      and (every condition in known { found.has(condition) })
+      and (every nest in nests { rules_out(found, nest) })
+  }
+
+  claim if result is :dead_end(causes) {
+    (every cause in causes { known.has(cause) }) and every traits: List<Text> {
+      if meets_all(causes, traits) {
+        any nest in nests { meets_all(nest, traits) }
+      }
+    }
+  }
+
+  open = nests.filter(nest => not rules_out(known, nest))
+  if open.is_empty() { return :way_past(copy known) }
+  if open.first_where(nest => nest.all(condition => known.has(condition))) is some(entered) {
+    return :dead_end(entered)
+  }
+
+  // A choice that had no part in a dead end isn't tried the other way, since that would only lead
+  // there again. Otherwise each unrelated choice would double the work.
   next = next_to_decide(known, open)
-  avoid(known + [next.opposite()], open) else avoid(known + [next], open)
+  first = explore(known + [next.opposite()], open)
+  :dead_end(first_causes) = first else return first
+  if not first_causes.has(next.opposite()) { return first }
+
+  second = explore(known + [next], open)
+  :dead_end(second_causes) = second else return second
+  if not second_causes.has(next) { return second }
+
+  :dead_end(known.filter(cause => first_causes.has(cause) or second_causes.has(cause)))
 }
 
 // Any undecided condition would give the right answer, but this order keeps the search short. A
