@@ -43,6 +43,18 @@ test "the details grow to hold all of an arrangement's problems" {
     .contains("reach Check visa before any screen collects passport.")
 }
 
+test "weights that are a year's passengers are shown whole" {
+  var busy = Plan.sample()
+  (busy.travelers[0].weight, busy.travelers[1].weight) = (12_500_000, 1_250_000)
+  shown = picture(after_keys("3", busy))
+  expect shown.contains("Commuter 12500000 91%") and shown.contains("Family 1250000 9%")
+}
+
+test "a narrow terminal doesn't cut the averages, or make a count of screens look like seconds" {
+  shown = picture(after_keys("3"), (70, 24)).replace("\n", " ")
+  expect shown.contains("desk after 12 screens") and shown.contains("12% go to a desk.")
+}
+
 test "? lists the keys" {
   expect picture(after_keys("?")).contains("u U undo or redo")
   expect not after_keys("?" + escape).is_help_open
