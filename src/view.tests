@@ -65,15 +65,6 @@ type PageOfStrokes = List<Stroke> where it.size <= 20
 type FewTravelers = List<TravelerSketch> where 1 <= it.size <= 4
 const roomy = (160, 40)
 
-// A column cuts off a figure that's too wide, so these are kept to a real kiosk's sizes. The test
-// of the totals in report.tests has the largest ones.
-fn everyday(strokes: [Stroke], sketches: [TravelerSketch]) -> (Kiosk, List<Traveler>) {
-  var built = model.build(strokes), people = model.travelers_from(sketches)
-  for edit screen in built.screens { screen.seconds %= 50 }
-  for edit person in people { person.weight %= 1000 }
-  (built, people)
-}
-
 // The words in each row of a tab's first panel, below its headings.
 fn panel_rows(state: App) -> List<Text> {
   picture(state, roomy)
@@ -118,7 +109,7 @@ test "each line's mark, Time, Seen and Clock agree with a plain walk" (
   strokes: PageOfStrokes,
   sketches: FewTravelers,
 ) {
-  (built, people) = everyday(strokes, sketches)
+  (built, people) = (model.build(strokes), model.travelers_from(sketches))
   for followed in 0..people.size { check_outline(built, people, followed) }
 }
 
@@ -132,7 +123,7 @@ test "the travelers' results and the averages agree with a plain walk" (
   strokes: PageOfStrokes,
   sketches: FewTravelers,
 ) {
-  (built, people) = everyday(strokes, sketches)
+  (built, people) = (model.build(strokes), model.travelers_from(sketches))
   sums = model.totals(built, people)
   shown = panel_rows(after_keys("3", model.plan_of(built, people)))
   for at, person in people {
