@@ -25,7 +25,7 @@
 - Each fact that a screen collects again is one repeated question. A screen that collects nothing, prints or checks is never waste for a traveler who finishes.
 - Durations (in seconds) and weights are whole numbers from 0 to 4,294,967,295. A traveler of weight 0 is shown, but left out of the averages.
 - Averages are rounded to a tenth, and shares to a percent, but only nobody is 0% and only everybody is 100%.
-- A figure that's too wide for its column, such as a Clock of 100 minutes or a weight of a million, is cut short with "…".
+- A column grows to hold its figures. If the terminal is short of room, names are cut first.
 - Facts and traits are in lower case and have no commas. Two screens, travelers or arrangements can't have names that differ only in case.
 - A screen can be used any number of times, and an edit to it shows everywhere. It can't be deleted while an outline uses it, and nor can the last arrangement.
 - Deleting a branch deletes what's under it. Undo goes back to the start of the session.

@@ -9,7 +9,7 @@ import ./words
 
 const columns = [
   text_column("Arrangement"),
-  text_column("Rules", :fixed(13)),
+  text_column("Rules", :fit),
   number_column("Average"),
   number_column(" Wasted"),
   number_column("Repeats"),

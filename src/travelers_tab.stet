@@ -16,7 +16,7 @@ const columns = [
   number_column("Time"),
   number_column("Wasted"),
   number_column("Repeats"),
-  text_column("Ending"),
+  text_column("Ending", :fit),
 ]
 
 pub fn show(edit app: App) {

@@ -27,7 +27,7 @@ pub fn show(edit app: App) {
   }
 
   ui.column(padding: (1, 0), () => {
-    ui.label(words.summary(app.study().report.totals), style: Style { bold: true })
+    ui.text(words.summary(app.study().report.totals), style: Style { bold: true })
     status_line(app)
   })
 

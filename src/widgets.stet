@@ -12,8 +12,9 @@ pub fn text_column(title: Str, width: ui.Length = :fill) -> ui.TableColumn {
   ui.TableColumn { title, width }
 }
 
+// It grows to hold its figures, so that it's a name beside them that gets cut.
 pub fn number_column(title: Str) -> ui.TableColumn {
-  ui.TableColumn { title, width: :fixed(max(title.size, 5)), align: :right }
+  ui.TableColumn { title, width: :fit, align: :right }
 }
 
 pub fn number(text: Str, style: Style = plain) { ui.label(text, style: style, align: :right) }
