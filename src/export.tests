@@ -50,6 +50,12 @@ test "an arrangement that breaks a rule has no document, even with no sample tra
     == [true, true, false]
 }
 
+test "a name with a semicolon in it isn't read as another duty" {
+  whole = Plan { screens: [Screen { name: "Pets", seconds: 5, turns_away: ["pet; prints"] }] }
+  text = document(whole, Arrangement { name: "A", steps: [step("Pets")] }) else panic("it's valid")
+  expect section(text, "Flow") == [`- **Pets** (0:05): turns away "pet; prints"`]
+}
+
 // Cuts the text at each mark that isn't escaped, and undoes the escapes.
 fn cut_at(text: Str, mark: Char) -> List<Text> {
   var pieces: List<Text> = [""], is_escaped = false
