@@ -52,7 +52,15 @@ spec fn duties_text(screen: Screen) -> [u8] {
 }
 
 spec fn duty(verb: Str, names: [Text]) -> [[u8]] {
-  if names.size == 0 { [] } else { [verb.bytes + names.join(", ")] }
+  if names.size == 0 { [] } else { [verb.bytes + names.map(name => name_text(name)).join(", ")] }
+}
+
+spec fn name_text(name: Text) -> [u8] {
+  if name.has(';') or name.starts_with("\"") or name == "and collects nothing" {
+    "\"".bytes + name.replace("\"", "\"\"").bytes + "\"".bytes
+  } else {
+    name.bytes
+  }
 }
 
 spec fn escaped_text(text: [u8]) -> [u8] {

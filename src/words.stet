@@ -10,11 +10,22 @@ pub fn clock(seconds: Int) -> Text { "{seconds / 60}:{(seconds % 60).zero_pad(2)
 // What a screen does, as in "needs booking; collects seat".
 pub fn duties(screen: Screen) -> Text {
   var parts = List<Text>()
-  if not screen.needs.is_empty() { parts.push("needs {screen.needs.join(", ")}") }
-  if not screen.collects.is_empty() { parts.push("collects {screen.collects.join(", ")}") }
-  if screen.is_check() { parts.push("turns away {screen.turns_away.join(", ")}") }
+  if not screen.needs.is_empty() { parts.push("needs {name_list(screen.needs)}") }
+  if not screen.collects.is_empty() { parts.push("collects {name_list(screen.collects)}") }
+  if screen.is_check() { parts.push("turns away {name_list(screen.turns_away)}") }
   if screen.prints { parts.push("prints") }
   if parts.is_empty() { "needs and collects nothing" } else { parts.join("; ") }
+}
+
+fn name_list(names: [Text]) -> Text { names.map(name => quoted_if_unclear(name)).join(", ") }
+
+// A name goes in quotes if it could be read as a part of the wording around it.
+fn quoted_if_unclear(name: Text) -> Text {
+  if name.has(';') or name.starts_with("\"") or name == "and collects nothing" {
+    "\"{name.replace("\"", "\"\"")}\""
+  } else {
+    name
+  }
 }
 
 pub fn condition(when: Condition) -> Text {
