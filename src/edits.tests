@@ -127,3 +127,8 @@ test "a branch is turned round, and keeps its steps" {
 test "e in the outline edits the screen on that line" {
   expect after_keys("]{down}e!\r").plan.screens[12].name == "Check booking!"
 }
+
+test "a form lists the traits that only a branch has, and the facts that are only needed" {
+  expect picture(after_keys("bchecked bags\r3a", Plan {})).contains("Traits in use: checked bags")
+  expect picture(after_keys("2aPay\t5\tbag count\ra", Plan {})).contains("Facts in use: bag count")
+}
