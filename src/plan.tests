@@ -56,6 +56,26 @@ test "a plan reads back as it was saved" (strokes: List<Stroke>, sketches: List<
   expect Plan.from_json(written.to_json()) == written
 }
 
+test "a fact or a trait is listed as in use exactly when it's anywhere in the file" (
+  strokes: List<Stroke>,
+  sketches: List<TravelerSketch>,
+) {
+  whole = model.plan_of(model.build(strokes), model.travelers_from(sketches))
+  whole.validate() catch e {
+    expect e.reason.contains("nested that deeply")
+    return
+  }
+
+  saved = whole.to_json()
+  for fact in model.Fact.all {
+    expect whole.facts().has(fact.name) == saved.contains("\"{fact.name}\"")
+  }
+
+  for feature in model.Feature.all {
+    expect whole.traits().has(feature.name) == saved.contains("\"{feature.name}\"")
+  }
+}
+
 test "the deepest plan that's valid can be read back" {
   var deep = Plan { screens: [Screen { name: "A", seconds: 1 }] }, depth = 0
   deep.arrangements[0].steps = [step("A")]
