@@ -94,6 +94,16 @@ fn add_lines(steps: [Step], parent: Place, edit found: List<Line>) {
   }
 }
 
+// The trait of each branch, from top to bottom.
+pub fn traits(steps: [Step]) -> List<Text> {
+  var found = List<Text>()
+  for line in lines(steps) {
+    if line.entry is :branch(condition) { found.push(condition.subject()) }
+  }
+
+  found
+}
+
 // Where a new step goes: first inside a branch, or just below a screen.
 pub fn Line.place_below(self) -> Place {
   if @entry is :branch(_) { @place + [0] } else { next_to(@place) }

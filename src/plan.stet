@@ -38,16 +38,17 @@ pub fn Plan.sample() -> Plan {
   Plan.from_json(sample_json) catch _ { panic("the sample is valid") }
 }
 
-// Every trait that a traveler has or a check looks for.
+// Every trait that a traveler has, or that a check or a branch looks for.
 pub fn Plan.traits(self) -> List<Text> {
   mentioned = @travelers.flat_map(traveler => traveler.traits)
     + @screens.flat_map(screen => screen.turns_away)
+    + @arrangements.flat_map(arrangement => outline.traits(arrangement.steps))
   Set.of(mentioned).keys()
 }
 
-// Every fact that a screen collects.
+// Every fact that a screen collects or needs.
 pub fn Plan.facts(self) -> List<Text> {
-  Set.of(@screens.flat_map(screen => screen.collects)).keys()
+  Set.of(@screens.flat_map(screen => screen.collects + screen.needs)).keys()
 }
 
 // Fails unless the plan can be saved, every name is usable, and every screen that an arrangement
