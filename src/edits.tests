@@ -132,3 +132,14 @@ test "a form lists the traits that only a branch has, and the facts that are onl
   expect picture(after_keys("bchecked bags\r3a", Plan {})).contains("Traits in use: checked bags")
   expect picture(after_keys("2aPay\t5\tbag count\ra", Plan {})).contains("Facts in use: bag count")
 }
+
+test "facts and traits keep their spelling" {
+  expect after_keys("3aAnn\t1\tÜbergröße, Αποσκευές\r", Plan {}).plan.travelers[0].traits
+    == ["übergröße", "αποσκευές"]
+}
+
+test "a bag's mass isn't taken for its measurements" {
+  state = after_keys("aWeigh\r\t5\t\tMasse\raPay\r\t5\tMaße\r", Plan {})
+  expect state.plan.screens.size == 1
+  expect picture(state).contains(`The fact "maße" is too like "masse".`)
+}

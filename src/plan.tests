@@ -34,6 +34,10 @@ test "a fact has one spelling" {
     == `The fact "a,b" can't have a comma in it.`
 }
 
+test "a file can have facts in lower case in any language" {
+  expect complaint(with_screen(`"name":"A","seconds":1,"collects":["größe","αποσκευές"]`)) == ""
+}
+
 test "an arrangement uses only listed screens, however deep" {
   steps = `[{"branch":{"when":{"has":"bags"},"steps":[{"screen":"Tags"}]}}]`
   arrangements = `"arrangements":[{"name":"Today","steps":` + steps + "}]}"
