@@ -26,7 +26,7 @@
 - Durations (in seconds) and weights are whole numbers from 0 to 4,294,967,295. A traveler of weight 0 is shown, but left out of the averages.
 - Averages are rounded to a tenth, and shares to a percent, but only nobody is 0% and only everybody is 100%.
 - A column grows to hold its figures. If the terminal is short of room, names are cut first.
-- Facts and traits are in lower case and have no commas. Two screens, travelers or arrangements can't have names that differ only in case.
+- Facts and traits are in lower case and have no commas. A plan can't have two that are the same in capitals, such as größe and grösse. Two screens, travelers or arrangements can't have names that differ only in case.
 - Where a screen's duties are listed, a fact or a trait that could be misread, such as one with a semicolon, is put in quotes.
 - A screen can be used any number of times, and an edit to it shows everywhere. It can't be deleted while an outline uses it, and nor can the last arrangement.
 - Deleting a branch deletes what's under it. Undo goes back to the start of the session.

@@ -1,7 +1,7 @@
 // What's typed into a dialog, and how it becomes a part of the plan.
 import unicode
 import ./kiosk { Condition, Screen, Traveler }
-import ./plan { Refusal }
+import ./plan { Refusal, tag_spelling }
 
 // In a screen's or a traveler's form, `replaces` is the position of the one that's being edited.
 pub type Form =
@@ -83,7 +83,7 @@ pub fn BranchForm.editing(condition: Condition) -> BranchForm {
 }
 
 pub fn BranchForm.to_condition(self) -> Condition {
-  name = unicode.name_key(@subject)
+  name = tag_spelling(@subject)
   if @is_without { :lacks(name) } else { :has(name) }
 }
 
@@ -108,9 +108,7 @@ fn whole_number(typed: Str, label: Str) -> u32 {
 
 // Reads facts or traits that are separated by commas. Case and spaces around them don't count.
 fn tags(typed: Str) -> List<Text> {
-  Set.of(typed.split(',').map(part => unicode.name_key(part)))
-    .keys()
-    .filter(tag => not tag.is_empty())
+  Set.of(typed.split(',').map(part => tag_spelling(part))).keys().filter(tag => not tag.is_empty())
 }
 
 expect tags(" Bag Count,seat,, bag count ,") == ["bag count", "seat"] and tags("").is_empty()

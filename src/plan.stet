@@ -86,6 +86,9 @@ pub fn Plan.validate(self) {
       }
     }
   }
+
+  validate_distinct("fact", @facts())
+  validate_distinct("trait", @traits())
 }
 
 fn validate_names(kind: Str, names: [Text]) {
@@ -102,6 +105,9 @@ fn validate_names(kind: Str, names: [Text]) {
   }
 }
 
+// How a fact or a trait is written in a plan.
+pub fn tag_spelling(typed: Str) -> Text { unicode.nfc(unicode.lower(unicode.trim(typed))) }
+
 // Facts and traits are matched exactly, so each has only one spelling. Commas separate them.
 fn validate_tags(kind: Str, tags: [Text]) {
   validate_names(kind, tags)
@@ -110,8 +116,20 @@ fn validate_tags(kind: Str, tags: [Text]) {
       fail Refusal { reason: "The {kind} \"{tag}\" can't have a comma in it." }
     }
 
-    if tag != unicode.name_key(tag) {
-      fail Refusal { reason: "Write the {kind} \"{tag}\" as \"{unicode.name_key(tag)}\"." }
+    if tag != tag_spelling(tag) {
+      fail Refusal { reason: "Write the {kind} \"{tag}\" as \"{tag_spelling(tag)}\"." }
+    }
+  }
+}
+
+// Words that are the same in capitals may be one word (größe, grösse) or two (maße, masse). Only
+// the user can tell, so a plan can't have both.
+fn validate_distinct(kind: Str, tags: [Text]) {
+  var spellings = Map<Text, Text>()
+  for tag in tags {
+    first = spellings.get_or_insert(unicode.name_key(tag), tag)
+    if first != tag {
+      fail Refusal { reason: "The {kind} \"{tag}\" is too like \"{first}\"." }
     }
   }
 }
