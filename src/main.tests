@@ -1,4 +1,5 @@
 // These tests run the real main on a simulated machine, with a terminal and a disk.
+import file_details
 import extra/tui
 import server/scenarios {
   HostProcess, becomes_true, main_host, read_file, run_command, start_command, write_file,
@@ -168,5 +169,19 @@ test "an export doesn't take the place of a plan that has no file yet" with scen
     press(process, "3aAnn\t1\r", "finishes")
     process.type_text("q")
     expect process.wait_for_exit(1s) == 0
+  })
+}
+
+test "an export doesn't reach a plan that has no file yet through a link" with scenarios {
+  is_plan_a_link = each(false, true)
+  scenarios.run(main, autostart: false, () => {
+    if is_plan_a_link {
+      file_details.make_symlink("flow.md", "plan.json")
+    } else {
+      file_details.make_symlink("plan.json", "flow.md")
+    }
+
+    press(launch("plan.json"), "x", "would replace the plan itself")
+    expect read_file("plan.json") is none and read_file("flow.md") is none
   })
 }
