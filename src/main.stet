@@ -2,6 +2,7 @@
 //
 // Edits the plan in FILE on the terminal, and saves it as it changes.
 import cli
+import file_details
 import io
 import screen_io { ScreenIo }
 import system
@@ -106,9 +107,11 @@ fn export_flow(edit state: App, options: Options, may_replace: Bool) {
   state.tell("Exported to {path.display()}.")
 }
 
-// A new plan has no file yet, and `is_same_file` is false for a missing one.
+// A new plan has no file yet. `is_same_file` is false for a missing one, and `is_within` doesn't
+// follow a link to one.
 fn is_plan_file(path: Path, plan_path: Path) -> Bool {
-  io.is_same_file(path, plan_path) or io.is_within(path, plan_path)
+  io.is_same_file(path, plan_path)
+    or io.is_within(file_details.resolve_link(path), file_details.resolve_link(plan_path))
 }
 
 // Takes over the terminal, runs the view until it ends, and then puts the terminal back.
