@@ -52,7 +52,7 @@ These proofs stop at the figures. That each one is drawn in the right row and co
 **Moving and saving**
 - A move loses and duplicates no line. The line arrives with all that's under it, and the others keep their order and their branches. Which line a key moves, and where to, are only tested.
 - An edit, an undo or a redo that changes the plan leaves it due to be saved, and a save that fails leaves it due.
-- Only a save and an export write files. A save asks to replace only the contents that it last read or wrote, or tried to write, and W reads them afresh. Comparing them is the library's job, and that can miss a write that another kind of program makes at the same instant.
+- Only a save and an export write files. A save writes the plan as it is now. It asks to replace only the contents that it last read or wrote, or tried to write, and W reads them afresh. Comparing them is the library's job, and that can miss a write that another kind of program makes at the same instant.
 
 ## What's only tested
 - Against a plain model, on generated plans whose screens need, collect and turn away several things each: where a move lands; adding, deleting and changing lines; and the marks and figures in the Outline, Travelers and Compare tabs and in the export's table.

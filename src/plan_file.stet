@@ -27,6 +27,19 @@ pub fn PlanFile.save(edit self, path: Path, version: Plan) fails io.Error {
       or (expected.bytes is not none and expected.bytes == (old self).unconfirmed)
   }
 
+  // What it writes is this version, and it never comes to take a colleague's contents for ours.
+  claim before Snapshot.replace_if_unchanged(_, _, written) { written == version.to_json().bytes }
+  claim if succeeds {
+    @seen.bytes is some(bytes) and bytes == version.to_json().bytes
+  } else {
+    @seen.bytes == (old self).seen.bytes
+      or (@seen.bytes is not none and @seen.bytes == (old self).unconfirmed)
+  }
+
+  claim if @unconfirmed is some(bytes) {
+    bytes == version.to_json().bytes or @unconfirmed == (old self).unconfirmed
+  }
+
   claim if succeeds { Snapshot.replace_if_unchanged returned _ }
   claim never uses files except [file_changes.snapshot, Snapshot.replace_if_unchanged]
 
