@@ -56,8 +56,9 @@ These proofs stop at the figures. That each one is drawn in the right row and co
 
 ## What's only tested
 - Against a plain model, on generated plans whose screens need, collect and turn away several things each: where a move lands; adding, deleting and changing lines; and the marks and figures in the Outline, Travelers and Compare tabs and in the export's table.
-- By reading generated exports back: that a reader finds the same flow, even with markup in the screens' names, and that it keeps both rules.
+- By reading generated exports back: that a reader finds the same flow, even with markup in the screens' names, and that it keeps both rules. A separate test has facts and traits that look like the export's own wording.
 - On generated plans and keys: that a plan reads back as it was saved, that no key crashes it, and that undo leads back to the start.
+- On generated groups of branches: that traits which have nothing to do with each other don't multiply the time that the check of facts takes.
 - On a simulated machine: saving, with crashes, a full disk, retries and two people at once; printing a plan that can't be saved; and writing the export, but never to the plan's path.
 - By examples: the forms, the wording, and the rest of what the terminal shows.
 
