@@ -3,13 +3,9 @@
 ## Open questions
 - **What is a route?** Here it's the screens that a traveler with some mix of traits is shown, whether or not a sample traveler has that mix. A trait keeps one answer along a route, so a second "with bags" branch may rely on what the first one collected.
 - **Which checks "could still turn the traveler away"?** Here every check does, even one that repeats an earlier check, or one that can't apply. So a printout under "without pet", ahead of a check that only turns away pet, is flagged and can't be exported, though nobody would be harmed. That's the stricter reading. The other is to count a check only if some mix of traits gets the printout and then fails it.
-- **What is wasted time?** Here it's all the time of a traveler who's sent to a desk. For one who finishes, it's the screens that did nothing but ask for facts that they'd already given.
-- **Does a branch rely on a fact?** Here it doesn't. The kiosk is taken to know a traveler's traits, and only screens need facts.
-- **Should an edit that breaks a rule be refused?** Here it's allowed and flagged, since reordering passes through broken arrangements. Only the export is refused.
 - **Should a route go on past a check that it fails?** Here it does. After a check that turns away pet, a fact that's only collected under "without pet" is flagged as missing for travelers with pet, though they're at a desk by then. The alternative is to end each route where its travelers are turned away.
 - **Should a trait that no traveler has be flagged?** Here it isn't, so a check for "pets" turns away nobody who has "pet", and the figures give no warning. The forms only list the traits in use.
 - **Where should a plan go if it can't be saved?** Here it's printed at the end, and q doesn't ask first. So it's lost if the terminal is closed while the warning is up, or if it's longer than the scrollback. The alternative is a rescue file, which the program would need leave to write.
-- **Should a colleague's change be noticed before our next edit?** Here it isn't. If they overwrite our saved work and we only quit or export, nothing says that the file no longer has it.
 
 ## Rules that must always hold
 1. In an exported flow, a screen relies on a fact only if every route to it collects that fact first.
@@ -24,8 +20,11 @@
 
 ## Other rules
 - A screen can't rely on a fact that it collects itself.
+- A branch relies on no fact. The kiosk is taken to know a traveler's traits, and only screens need facts.
+- An edit that breaks a rule is allowed and flagged, since reordering passes through broken arrangements. Only the export is refused.
 - A screen that both checks and prints is taken to check first. A traveler who's turned away spends that screen's whole time.
 - Routes are judged as if every check passed, so a fact has to be collected even on a route whose travelers were all turned away earlier.
+- Wasted time is all the time of a traveler who's sent to a desk. For one who finishes, it's the screens that did nothing but ask for facts that they'd already given.
 - Each fact that a screen collects again is one repeated question. A screen that collects nothing, prints or checks is never waste for a traveler who finishes.
 - Durations (in seconds) and weights are whole numbers from 0 to 4,294,967,295. A traveler of weight 0 is shown, but left out of the averages.
 - Averages are rounded to a tenth, and shares to a percent, but only nobody is 0% and only everybody is 100%.
@@ -37,4 +36,5 @@
 - Branches nest up to 127 deep, which is as much as the file can hold.
 - A file that isn't a valid plan is reported and left alone. A new file isn't made until there's something in it.
 - If a save fails, a warning stays up and it's tried again, even if the failed save had already replaced the file. If someone else has changed the file, it isn't overwritten until the user presses W. A plan that's still unsaved at the end is printed, and the exit code is 1 unless a signal ended the program.
+- A colleague's change to the file is noticed when we next save an edit. If they overwrite our saved work and we only quit or export, nothing says that the file no longer has it.
 - An export asks before it replaces a file, and is never written to the plan's path, even before the plan has a file.
