@@ -181,25 +181,30 @@ pub fn totals(built: Kiosk, people: [Traveler]) -> Totals {
 
 pub type Fault = lacks(fact: Text) | prints_early
 
+// Each line where a traveler with these traits is harmed, and how.
+pub fn harms(built: Kiosk, traits: [Text]) -> List<(Size, Fault)> {
+  var found = List<(Size, Fault)>(), given = List<Text>(), printed = List<Size>()
+  for sight in walk(built, traits) {
+    for fact in sight.screen.needs.filter(fact => not given.has(fact)) {
+      found.push((sight.row, :lacks(fact)))
+    }
+
+    if sight.screen.turns_away.any(name => traits.has(name)) {
+      for row in printed { found.push((row, :prints_early)) }
+      break
+    }
+
+    given.extend(sight.screen.collects)
+    if sight.screen.prints { printed.push(sight.row) }
+  }
+
+  found
+}
+
 // Each line that breaks a rule on some route, and how.
 pub fn faults(built: Kiosk) -> Set<(Size, Fault)> {
   var found = Set<(Size, Fault)>()
-  for mix in 0..8 {
-    var given = List<Text>(), printed = List<Size>()
-    for sight in walk(built, traits_of(mix)) {
-      for fact in sight.screen.needs.filter(fact => not given.has(fact)) {
-        found.add((sight.row, :lacks(fact)))
-      }
-
-      if sight.screen.turns_away.size > 0 {
-        for row in printed { found.add((row, :prints_early)) }
-      }
-
-      given.extend(sight.screen.collects)
-      if sight.screen.prints { printed.push(sight.row) }
-    }
-  }
-
+  for mix in 0..8 { found.extend(harms(built, traits_of(mix))) }
   found
 }
 

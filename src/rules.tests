@@ -1,5 +1,5 @@
 import ./fixtures { if_has, if_lacks, step }
-import ./model { Stroke }
+import ./model { Kiosk, Stroke }
 import ./outline { Step }
 
 const screens = [
@@ -59,27 +59,38 @@ test "a screen is flagged for each fact that it lacks, and for no other" {
   ]
 }
 
-test "each route's faults are the ones flagged, at their own lines" (strokes: List<Stroke>) {
-  built = model.build(strokes)
+// Expects just the model's faults, and that some travelers of each kind that's named suffer theirs.
+fn check_problems(built: Kiosk) {
   var row_of_stop = List<Size>(), flagged = Set<(Size, model.Fault)>()
   for row, line in model.rows(built.steps) {
     if line.entry is :screen(_) { row_of_stop.push(row) }
   }
 
+  mixes = List.filled_by(8, mix => model.traits_of(mix))
   for problem in find_problems(flow.lay_out(built.screens, built.steps)) {
-    row = row_of_stop[problem.stop]
-    expect flagged.add(
-      (
-        row,
-        match problem.fault {
-          :missing_fact(fact) => :lacks(fact)
-          :printed_before(_) => :prints_early
-        },
-      )
-    )
+    var named = mixes.filter(traits => meets_all(problem.who, traits))
+    fault: model.Fault = match problem.fault {
+      :missing_fact(fact) => :lacks(fact)
+      :printed_before(check) => {
+        named.retain(traits => {
+          made = model.journey(built, traits)
+          made.desk is not none and made.clocks.keys().last() == row_of_stop[check]
+        })
+
+        :prints_early
+      }
+    }
+
+    harm = (row_of_stop[problem.stop], fault)
+    expect flagged.add(harm)
+    expect named.any(traits => model.harms(built, traits).has(harm))
   }
 
   expect flagged == model.faults(built)
+}
+
+test "each route's faults are the ones flagged, at their own lines" (strokes: List<Stroke>) {
+  check_problems(model.build(strokes))
 }
 
 test "an outline whose faults are mended isn't flagged" (strokes: List<Stroke>) {
