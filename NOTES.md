@@ -1,16 +1,13 @@
 # Notes
 
 ## Open questions
-- **What is a route?** Here it's the screens that a traveler with some mix of traits is shown, whether or not a sample traveler has that mix. A trait keeps one answer along a route, so a second "with bags" branch may rely on what the first one collected.
-- **Which checks "could still turn the traveler away"?** Here every check does, even one that repeats an earlier check, or one that can't apply. So a printout under "without pet", ahead of a check that only turns away pet, is flagged and can't be exported, though nobody would be harmed. That's the stricter reading. The other is to count a check only if some mix of traits gets the printout and then fails it.
-- **Should a route go on past a check that it fails?** Here it does. After a check that turns away pet, a fact that's only collected under "without pet" is flagged as missing for travelers with pet, though they're at a desk by then. The alternative is to end each route where its travelers are turned away.
 - **Should a trait that no traveler has be flagged?** Here it isn't, so a check for "pets" turns away nobody who has "pet", and the figures give no warning. The forms only list the traits in use.
 - **Where should a plan go if it can't be saved?** Here it's printed at the end, and q doesn't ask first. So it's lost if the terminal is closed while the warning is up, or if it's longer than the scrollback. The alternative is a rescue file, which the program would need leave to write.
 
 ## Rules that must always hold
 1. In an exported flow, a screen relies on a fact only if every route to it collects that fact first.
 2. In an exported flow, nothing is printed ahead of a check that could still turn the traveler away.
-3. An arrangement that keeps those two rules is never flagged.
+3. An arrangement is flagged, and its export refused, exactly when some mix of traits reaches a screen without a fact that it needs, or gets a printout and is turned away later.
 4. Each traveler's time is exactly the sum of the screens they visit, and they visit nothing after being sent to a desk.
 5. Travelers count in an average by how common they are.
 6. Moving a line never loses or duplicates one, or changes the order or the branches of those that aren't moved with it.
@@ -19,11 +16,12 @@
 9. A line's Seen is the share of travelers, by weight, who visit it, and a traveler's last Clock is their time.
 
 ## Other rules
+- A route is what a traveler with any mix of traits really visits, whether or not a sample traveler has that mix. A trait keeps one answer along it. It ends at the first check that turns them away, and that check still needs its facts. A line that no route visits is never flagged.
+- Some travelers of the kind that a problem names really suffer it, though others may be turned away sooner, or pass the check. An early printout's message names the last check that can turn its travelers away, and the branches that the two are under.
 - A screen can't rely on a fact that it collects itself.
 - A branch relies on no fact. The kiosk is taken to know a traveler's traits, and only screens need facts.
 - An edit that breaks a rule is allowed and flagged, since reordering passes through broken arrangements. Only the export is refused.
 - A screen that both checks and prints is taken to check first. A traveler who's turned away spends that screen's whole time.
-- Routes are judged as if every check passed, so a fact has to be collected even on a route whose travelers were all turned away earlier.
 - Wasted time is all the time of a traveler who's sent to a desk. For one who finishes, it's the screens that did nothing but ask for facts that they'd already given.
 - Each fact that a screen collects again is one repeated question. A screen that collects nothing, prints or checks is never waste for a traveler who finishes.
 - Durations (in seconds) and weights are whole numbers from 0 to 4,294,967,295. A traveler of weight 0 is shown, but left out of the averages.

@@ -23,7 +23,7 @@ A full-screen terminal program for putting an airport kiosk's check-in screens i
 | x | Exports the flow and its results as Markdown, to flow.md or the file given by `--export OUT` |
 | ? q | Lists the keys, or quits |
 
-A line is marked ✗ if some route reaches it without a fact that it needs, or if it prints ahead of a check. Selecting it says which travelers that happens to. Such an arrangement can't be exported. NOTES.md has the finer rules.
+A line is marked ✗ if some route reaches it without a fact that it needs, or if some route gets its printout and is turned away at a later screen. A route ends at the first check that turns its traveler away. Selecting it says which travelers that happens to. Such an arrangement can't be exported. NOTES.md has the finer rules.
 
 The plan is a JSON file, in the form of src/sample.json.
 
@@ -31,8 +31,8 @@ The plan is a JSON file, in the form of src/sample.json.
 These hold for any outline and any mix of traits, and not only for the sample travelers. They're about calls that finish, and don't rule out a panic.
 
 **The rules of order**
-- An arrangement has no problems, and gets an export document, exactly when on every route each screen's facts were collected earlier and nothing prints ahead of a check. So nobody gets a printout and is turned away at a later screen.
-- Each screen that breaks a rule on some route has a problem of its own. The travelers named in a problem are a possible mix of traits, and they do lack that fact there, or do get that printout ahead of that check. Wording a problem and drawing its ✗ are only tested.
+- An arrangement has no problems, and gets an export document, exactly when nobody visits a screen before its facts were collected, and nobody gets a printout and is turned away at a later screen.
+- Each screen that breaks a rule on some route has a problem of its own. Some travelers of the kind that a problem names do reach that screen without that fact, or do get that printout and are then turned away by that check. Wording a problem and drawing its ✗ are only tested.
 
 **The export**
 - The document's Flow is the outline that was checked: the same screens and branches, in the same order, each indented under its own branches. Each screen is given with its duration, what it needs and collects, whom it turns away and whether it prints. The table of results below it is only tested.
@@ -64,14 +64,14 @@ These proofs stop at the figures. That each one is drawn in the right row and co
 
 Names, and that each screen in an outline is listed, are checked at run time, on each load and edit.
 
-Moving a line takes under 0.1 s in a typical outline of 1,000 screens with 200 travelers. The check of facts is exact, and no key works while it runs. It takes about 3 s if 500 screens need a fact that's collected under each of 100 traits, and an outline that's contrived to tangle dozens of traits can make it far slower.
+Moving a line takes under 0.1 s in a typical outline of 1,000 screens with 200 travelers. The check of the rules is exact, and no key works while it runs. It takes 0.2 to 0.6 s if hundreds of checks turn away the same traits that the branches ask about, and about 3 s if 500 screens need a fact that's collected under each of 100 traits. An outline that's contrived to tangle dozens of traits can make it far slower.
 
 ## Where things are
 | In src/ | What it has |
 |-|-|
 | kiosk, outline, plan | Screens and travelers, the outline and its moves, and the whole plan |
 | flow, trip, report | What a route is, one traveler's trip, and waste and averages |
-| rules, search | The two rules of order, and the search for a traveler who breaks one |
+| rules, exits, search | The two rules of order, where travelers leave for a desk, and the search for a traveler who breaks one |
 | study, words, export | All the findings on an arrangement, their wording, and the Markdown |
 | rules_lemmas, export_spec | What only the proofs use: the rules for one screen at a time, and the text of an export's flow |
 | app, edits, forms | The state of the interface, and what the user can do to it |

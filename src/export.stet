@@ -11,8 +11,9 @@ import ./words
 
 // Returns none if the arrangement breaks a rule.
 pub fn document(whole: Plan, arrangement: Arrangement) -> Text? {
-  claim (result is not none)
-    == every traits: List<Text> { keeps_rules(route(whole.screens, arrangement.steps, traits)) }
+  claim (result is not none) == every traits: List<Text> {
+    keeps_rules(route(whole.screens, arrangement.steps, traits), traits)
+  }
 
   // Its flow is the outline that was checked: the same lines, in order, under the same branches.
   claim if result is some(text) {

@@ -1,10 +1,11 @@
 // The two rules about order, checked for every route and not only for the sample travelers.
 part rules_lemmas
 
+import ./exits { Exit, are_exits, get_past, leaves_before }
 import ./flow { Stop, shown }
 import ./kiosk { Condition, Screen, meets_all }
-import ./search { is_possible }
-import ./trip { rejects, visited }
+import ./search
+import ./trip { reaches, rejects, visited }
 
 // A screen relies only on facts that an earlier screen collected.
 pub spec fn has_facts_ready(route: [Screen]) -> Bool {
@@ -15,52 +16,57 @@ pub spec fn has_facts_ready(route: [Screen]) -> Bool {
   }
 }
 
-// Nothing is printed ahead of a check.
-pub spec fn prints_after_checks(route: [Screen]) -> Bool {
+// The traveler doesn't get a printout and then get turned away at a later screen.
+pub spec fn wastes_no_printout(route: [Screen], traits: [Text]) -> Bool {
   every at, screen in route {
     if screen.prints {
-      every later in route[at + 1..] { later.turns_away.size == 0 }
+      every later in route[at + 1..] { not rejects(later, traits) }
     }
   }
 }
 
-pub spec fn keeps_rules(route: [Screen]) -> Bool {
-  has_facts_ready(route) and prints_after_checks(route)
+// The rules are about the part of a route that the traveler really visits.
+pub spec fn keeps_rules(route: [Screen], traits: [Text]) -> Bool {
+  has_facts_ready(visited(route, traits)) and wastes_no_printout(visited(route, traits), traits)
 }
 
 // The harm that the second rule is for: nobody gets a printout and is then sent to a desk.
 pub proof fn no_printout_is_wasted(route: [Screen], traits: [Text]) {
-  require keeps_rules(route), any screen in route { rejects(screen, traits) }
+  require keeps_rules(route, traits), any screen in route { rejects(screen, traits) }
   claim every screen in visited(route, traits) { rejects(screen, traits) or not screen.prints }
 }
 
 pub type Fault = missing_fact(Text) | printed_before(check: Size)
 
-// A stop that breaks a rule for all travelers who meet the conditions in `who`.
+// A stop that breaks a rule for some of the travelers who meet the conditions in `who`.
 pub data Problem { stop: Size, fault: Fault, who: List<Condition> }
 
-// Some traveler meets `who`, and the route of each one who does breaks a rule.
-pub spec fn is_harmed(stops: [Stop], who: [Condition]) -> Bool {
-  is_possible(who) and every traits: List<Text> {
-    if meets_all(who, traits) { not keeps_rules(shown(stops, traits)) }
-  }
-}
-
-// What the problem says does happen, at the stop that it names, to everyone who meets `who`.
+// What the problem says does happen, at the stop that it names, to someone who meets `who`. The
+// others who meet it are only spared by being turned away sooner, or by passing the named check.
 pub spec fn is_accurate(stops: [Stop], problem: Problem) -> Bool {
-  problem.stop < stops.size and every traits: List<Text> {
-    if meets_all(problem.who, traits) { happens(stops, problem.stop, problem.fault, traits) }
-  }
+  (any traits: List<Text> {
+    meets_all(problem.who, traits) and happens(stops, problem.stop, problem.fault, traits)
+  })
+    and every traits: List<Text> {
+      if meets_all(problem.who, traits) { is_at_risk(stops, problem.stop, problem.fault, traits) }
+    }
 }
 
-pub spec fn happens(stops: [Stop], at: Int, fault: Fault, traits: [Text]) -> Bool {
+// It would happen to this traveler, going by the branches alone.
+pub spec fn is_at_risk(stops: [Stop], at: Int, fault: Fault, traits: [Text]) -> Bool {
   0 <= at < stops.size and meets_all(stops[at].conditions, traits) and match fault {
     :missing_fact(fact) =>
       stops[at].screen.needs.has(fact) and not is_collected(stops[..at], fact, traits)
     :printed_before(check) => stops[at].screen.prints
       and at < check < stops.size
       and meets_all(stops[check].conditions, traits)
-      and stops[check].screen.turns_away.size > 0
+  }
+}
+
+pub spec fn happens(stops: [Stop], at: Int, fault: Fault, traits: [Text]) -> Bool {
+  is_at_risk(stops, at, fault, traits) and reaches(stops, at, traits) and match fault {
+    :missing_fact(_) => true
+    :printed_before(check) => reaches(stops, check, traits) and rejects(stops[check].screen, traits)
   }
 }
 
@@ -71,65 +77,52 @@ pub spec fn is_flagged_if_broken(stops: [Stop], at: Int, problems: [Problem]) ->
 }
 
 pub fn find_problems(stops: [Stop]) -> List<Problem> {
-  claim result.is_empty() == every traits: List<Text> { keeps_rules(shown(stops, traits)) }
-
-  claim every problem in result {
-    is_harmed(stops, problem.who) and is_accurate(stops, problem)
-  }
+  claim result.is_empty() == every traits: List<Text> { keeps_rules(shown(stops, traits), traits) }
+  claim every problem in result { is_accurate(stops, problem) }
 
   // Each stop where some route breaks a rule has a problem of its own.
   claim every at in 0..stops.size { is_flagged_if_broken(stops, at, result) }
 
+  ways_out = exits.find(stops)
   var problems = List<Problem>()
   for at in 0..stops.size {
     invariant every done in 0..at { is_flagged_if_broken(stops, done, problems) }
-    invariant every problem in problems {
-      is_harmed(stops, problem.who) and is_accurate(stops, problem)
-    }
+    invariant every problem in problems { is_accurate(stops, problem) }
 
-    problems.append(missing_facts(stops, at))
-    if early_print(stops, at) is some(problem) { problems.push(problem) }
+    problems.append(missing_facts(stops, ways_out, at))
+    if early_print(stops, ways_out, at) is some(problem) { problems.push(problem) }
   }
 
   prove if problems.is_empty() {
-    every traits: List<Text> { keeps_rules(shown(stops, traits)) }
+    every traits: List<Text> { keeps_rules(shown(stops, traits), traits) }
   } by {
-    prove every traits: List<Text> { keeps_rules(shown(stops, traits)) } by {
+    prove every traits: List<Text> { keeps_rules(shown(stops, traits), traits) } by {
       ready_at_each_stop(stops, traits)
       safe_at_each_stop(stops, traits)
     }
   }
 
   prove if not problems.is_empty() {
-    any traits: List<Text> { not keeps_rules(shown(stops, traits)) }
+    any traits: List<Text> { not keeps_rules(shown(stops, traits), traits) }
   } by {
-    someone_meets(problems[0].who)
+    breaks_a_rule(stops, problems[0])
   }
 
   problems
 }
 
-fn missing_facts(stops: [Stop], at: Size) -> List<Problem> {
+fn missing_facts(stops: [Stop], ways_out: [Exit], at: Size) -> List<Problem> {
   require at < stops.size
+  proved require are_exits(ways_out, stops)
   claim if result.is_empty() {
     every traits: List<Text> { is_ready_at(stops, at, traits) }
   }
 
-  claim every problem in result {
-    is_harmed(stops, problem.who) and is_accurate(stops, problem)
-  }
-
-  claim every problem in result { problem.stop == at }
+  claim every problem in result { is_accurate(stops, problem) and problem.stop == at }
 
   var problems = List<Problem>()
   for fact in stops[at].screen.needs {
-    if arrives_without(stops, at, fact) is some(who) {
-      prove every traits: List<Text> {
-        if meets_all(who, traits) { not keeps_rules(shown(stops, traits)) }
-      } by {
-        ready_at_each_stop(stops, traits)
-      }
-
+    if arrives_without(stops, ways_out, at, fact) is some(who) {
       problems.push(Problem { stop: at, fault: :missing_fact(fact), who })
     }
   }
@@ -138,53 +131,57 @@ fn missing_facts(stops: [Stop], at: Size) -> List<Problem> {
 }
 
 // Finds travelers who reach this stop without having given the fact.
-fn arrives_without(stops: [Stop], at: Size, fact: Text) -> List<Condition>? {
+fn arrives_without(stops: [Stop], ways_out: [Exit], at: Size, fact: Text) -> List<Condition>? {
   require at < stops.size
+  proved require are_exits(ways_out, stops)
   claim if result is some(who) {
-    is_possible(who) and every traits: List<Text> {
-      if meets_all(who, traits) {
-        meets_all(stops[at].conditions, traits) and not is_collected(stops[..at], fact, traits)
+    (any traits: List<Text> { meets_all(who, traits) and reaches(stops, at, traits) })
+      and every traits: List<Text> {
+        if meets_all(who, traits) {
+          meets_all(stops[at].conditions, traits) and not is_collected(stops[..at], fact, traits)
+        }
       }
-    }
   }
 
   claim if result is none {
     every traits: List<Text> {
-      if meets_all(stops[at].conditions, traits) { is_collected(stops[..at], fact, traits) }
+      if reaches(stops, at, traits) { is_collected(stops[..at], fact, traits) }
     }
   }
 
-  conditions = stops[at].conditions
-  if search.rules_out(conditions, conditions) { return none }
   sources = stops[..at].filter(earlier => earlier.screen.collects.has(fact))
-  search.avoid(conditions, sources.map(source => source.conditions))
+  get_past(ways_out, at, stops[at].conditions, sources.map(source => source.conditions))
 }
 
-// Names the last check that can follow the printing, since that's the one to move it behind.
-fn early_print(stops: [Stop], at: Size) -> Problem? {
+// Names the last check that can turn away someone with the printout, since that's the one to move
+// it behind.
+fn early_print(stops: [Stop], ways_out: [Exit], at: Size) -> Problem? {
   require at < stops.size
+  proved require are_exits(ways_out, stops)
   claim if result is none {
     every traits: List<Text> { is_safe_at(stops, at, traits) }
   }
 
-  claim if result is some(problem) {
-    is_harmed(stops, problem.who) and is_accurate(stops, problem)
-  }
-
-  claim if result is some(problem) { problem.stop == at }
+  claim if result is some(problem) { is_accurate(stops, problem) and problem.stop == at }
 
   if not stops[at].screen.prints { return none }
-  for later in reverse at + 1..stops.size {
-    if not stops[later].screen.is_check() { continue }
-    who = stops[at].conditions + stops[later].conditions
-    if not search.rules_out(who, who) {
-      prove every traits: List<Text> {
-        if meets_all(who, traits) { not keeps_rules(shown(stops, traits)) }
-      } by {
-        safe_at_each_stop(stops, traits)
-      }
+  for exit in reverse ways_out {
+    if exit.stop <= at or search.rules_out(stops[at].conditions, exit.who) { continue }
+    if get_past(ways_out, exit.stop, stops[at].conditions + exit.who, []) is not none {
+      who = stops[at].conditions + stops[exit.stop].conditions
+      return Problem { stop: at, fault: :printed_before(exit.stop), who }
+    }
+  }
 
-      return Problem { stop: at, fault: :printed_before(later), who }
+  prove every traits: List<Text> { is_safe_at(stops, at, traits) } by {
+    prove every later in at + 1..stops.size {
+      if reaches(stops, later, traits) and rejects(stops[later].screen, traits) {
+        not meets_all(stops[at].conditions, traits)
+      }
+    } by {
+      prove if reaches(stops, later, traits) and rejects(stops[later].screen, traits) {
+        leaves_before(ways_out, later + 1, traits) and not leaves_before(ways_out, later, traits)
+      }
     }
   }
 

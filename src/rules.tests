@@ -7,6 +7,7 @@ const screens = [
   Screen { name: "Pay", seconds: 1, needs: ["weight"] },
   Screen { name: "Loop", seconds: 1, needs: ["weight"], collects: ["weight"] },
   Screen { name: "Check", seconds: 1, turns_away: ["no visa"] },
+  Screen { name: "Age", seconds: 1, turns_away: ["minor"] },
   Screen { name: "Print", seconds: 1, prints: true },
   Screen { name: "Both", seconds: 1, turns_away: ["no visa"], prints: true },
 ]
@@ -34,11 +35,15 @@ test "a screen can't rely on a fact that it collects itself, or that comes later
 
 test "a screen that no route reaches breaks no rule" {
   expect problems_in([if_has("bags", [if_lacks("bags", [step("Pay")])])]).is_empty()
+  expect problems_in([step("Check"), if_has("no visa", [step("Pay"), step("Print")]), step("Age")])
+    .is_empty()
 }
 
-test "printing is flagged with the last check that can follow it" {
-  expect problems_in([step("Print"), step("Check"), if_has("pet", [step("Check")])])
+test "printing is flagged with the last check that can turn its travelers away" {
+  expect problems_in([step("Print"), step("Check"), if_has("pet", [step("Age")])])
     == [Problem { stop: 0, fault: :printed_before(2), who: [:has("pet")] }]
+  expect problems_in([step("Print"), step("Check"), if_has("pet", [step("Check")])])
+    == [Problem { stop: 0, fault: :printed_before(1), who: [] }]
 }
 
 test "printing may come above a check that's on other routes" {
@@ -48,7 +53,8 @@ test "printing may come above a check that's on other routes" {
 
 test "a screen makes its own check before it prints" {
   expect problems_in([step("Both")]).is_empty()
-  expect problems_in([step("Both"), step("Check")]).size == 1
+  expect problems_in([step("Both"), step("Check")]).is_empty()
+  expect problems_in([step("Both"), step("Age")]).size == 1
 }
 
 test "a screen is flagged for each fact that it lacks, and for no other" {

@@ -8,7 +8,7 @@ spec fn is_collected(stops: [Stop], fact: Text, traits: [Text]) -> Bool {
 }
 
 spec fn is_ready_at(stops: [Stop], at: Int, traits: [Text]) -> Bool {
-  if 0 <= at < stops.size and meets_all(stops[at].conditions, traits) {
+  if reaches(stops, at, traits) {
     every fact in stops[at].screen.needs { is_collected(stops[..at], fact, traits) }
   } else {
     true
@@ -16,9 +16,9 @@ spec fn is_ready_at(stops: [Stop], at: Int, traits: [Text]) -> Bool {
 }
 
 spec fn is_safe_at(stops: [Stop], at: Int, traits: [Text]) -> Bool {
-  if 0 <= at < stops.size and meets_all(stops[at].conditions, traits) and stops[at].screen.prints {
+  if reaches(stops, at, traits) and stops[at].screen.prints {
     every later in at + 1..stops.size {
-      if meets_all(stops[later].conditions, traits) { stops[later].screen.turns_away.size == 0 }
+      if reaches(stops, later, traits) { not rejects(stops[later].screen, traits) }
     }
   } else {
     true
@@ -26,14 +26,14 @@ spec fn is_safe_at(stops: [Stop], at: Int, traits: [Text]) -> Bool {
 }
 
 proof fn ready_at_each_stop(stops: [Stop], traits: [Text]) {
-  claim has_facts_ready(shown(stops, traits))
+  claim has_facts_ready(visited(shown(stops, traits), traits))
     == every at in 0..stops.size { is_ready_at(stops, at, traits) }
 
   last = stops.last() else return
   earlier = stops[..stops.size - 1]
   ready_at_each_stop(earlier, traits)
 
-  if meets_all(last.conditions, traits) {
+  if reaches(stops, stops.size - 1, traits) {
     ready_with_one_more(shown(earlier, traits), last.screen)
     prove every fact in last.screen.needs {
       is_collected(earlier, fact, traits)
@@ -50,19 +50,38 @@ proof fn ready_with_one_more(route: [Screen], last: Screen) {
 }
 
 proof fn safe_at_each_stop(stops: [Stop], traits: [Text]) {
-  claim prints_after_checks(shown(stops, traits))
+  claim wastes_no_printout(visited(shown(stops, traits), traits), traits)
     == every at in 0..stops.size { is_safe_at(stops, at, traits) }
+
+  last = stops.last() else return
+  earlier = stops[..stops.size - 1]
+  safe_at_each_stop(earlier, traits)
+  prove every at in 0..earlier.size { reaches(stops, at, traits) == reaches(earlier, at, traits) }
+
+  if reaches(stops, stops.size - 1, traits) {
+    prove visited(shown(earlier, traits), traits) == shown(earlier, traits)
+    prove visited(shown(stops, traits), traits) == shown(earlier, traits) + [last.screen]
+    prove every at, stop in earlier {
+      reaches(stops, at, traits) == meets_all(stop.conditions, traits)
+    }
+
+    prove (any screen in shown(earlier, traits) { screen.prints })
+      == any at, stop in earlier { reaches(stops, at, traits) and stop.screen.prints }
+  } else {
+    prove visited(shown(stops, traits), traits) == visited(shown(earlier, traits), traits)
+  }
 }
 
-// The traveler who has just the traits that the conditions ask for meets them all.
-proof fn someone_meets(who: List<Condition>) {
-  require is_possible(who)
-  claim any traits: List<Text> { meets_all(who, traits) }
+proof fn breaks_a_rule(stops: [Stop], problem: Problem) {
+  require is_accurate(stops, problem)
+  claim any traits: List<Text> { not keeps_rules(shown(stops, traits), traits) }
 
-  prove meets_all(
-    who,
-    who.filter(condition => condition is :has(_)).map(condition => match condition {
-      :has(name) | :lacks(name) => name
-    }),
-  )
+  prove every traits: List<Text> {
+    if happens(stops, problem.stop, problem.fault, traits) {
+      not keeps_rules(shown(stops, traits), traits)
+    }
+  } by {
+    ready_at_each_stop(stops, traits)
+    safe_at_each_stop(stops, traits)
+  }
 }

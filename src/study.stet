@@ -45,7 +45,7 @@ pub fn Study.new(screens: [Screen], travelers: [Traveler], steps: [Step]) -> Stu
 
   // An arrangement has problems exactly when some route breaks a rule.
   claim result.problems.is_empty()
-    == every traits: List<Text> { keeps_rules(route(screens, steps, traits)) }
+    == every traits: List<Text> { keeps_rules(route(screens, steps, traits), traits) }
 
   claim every problem in result.problems { is_accurate(result.stops, problem) }
   claim every at in 0..result.stops.size { is_flagged_if_broken(result.stops, at, result.problems) }

@@ -1,6 +1,6 @@
 #!/usr/bin/env python3
-"""Types into the built program on a terminal of its own: once on the sample, and once on a plan
-that's far larger than a real kiosk's."""
+"""Types into the built program on a terminal of its own: on the sample, and on plans that are far
+larger than a real kiosk's."""
 import fcntl, json, os, pty, re, select, struct, termios, time
 
 PROGRAM = os.environ["PROGRAM"]
@@ -53,6 +53,23 @@ def large_plan():
     return {"screens": screens, "travelers": travelers, "arrangements": [{"name": "Large", "steps": steps}]}
 
 
+def checked_plan():
+    """1,000 lines of screens that are only sound because of who was turned away before them."""
+    screens, steps = [], []
+    for n in range(200):
+        screens += [
+            {"name": f"Check {n}", "seconds": 1, "turns_away": [f"t{n}"]},
+            {"name": f"Ask {n}", "seconds": 1, "collects": [f"f{n}"]},
+            {"name": f"Print {n}", "seconds": 1, "needs": [f"f{n}"], "prints": True},
+        ]
+        asking = {"branch": {"when": {"lacks": f"t{n}"}, "steps": [{"screen": f"Ask {n}"}]}}
+        steps += [{"screen": f"Check {n}"}, asking]
+    for n in range(200):
+        steps += [{"screen": f"Print {n}"}, {"screen": f"Check {n}"}, {"screen": f"Print {n}"}]
+
+    return {"screens": screens, "arrangements": [{"name": "Checked", "steps": steps}]}
+
+
 play(["plan.json", "--sample"], [
     ("", "Average 137.7 s"),
     ("Jx", "it breaks a rule"),
@@ -70,3 +87,7 @@ play(["large.json", "--export", "large.md"], [
     ("x", "Exported to large.md"),
 ])
 assert open("large.md").read().count("- **S") == 1000
+
+with open("checked.json", "w") as file:
+    json.dump(checked_plan(), file)
+play(["checked.json"], [("", "✓ valid"), ("d", "✗ 2 problems")])
