@@ -223,3 +223,24 @@ pub fn mended(built: Kiosk) -> Kiosk {
 
   Kiosk { screens, steps: built.steps }
 }
+
+// The traits that are asked about and that nobody has, and those that are had and never asked
+// about.
+pub fn unmatched(whole: Plan) -> List<Text> {
+  var asked = List<Text>(), had = List<Text>()
+  for screen in whole.screens { asked.extend(screen.turns_away) }
+  for arrangement in whole.arrangements {
+    for line in rows(arrangement.steps) { asked.append(traits_named(line.entry, [])) }
+  }
+
+  for person in whole.travelers { had.extend(person.traits) }
+  Set.of(asked.filter(name => not had.has(name)) + had.filter(name => not asked.has(name))).keys()
+}
+
+pub fn traits_named(entry: Entry, screens: [Screen]) -> List<Text> {
+  match entry {
+    :branch(:has(name)) | :branch(:lacks(name)) => [name]
+    :screen(name) =>
+      screens.filter(screen => screen.name == name).flat_map(screen => screen.turns_away)
+  }
+}

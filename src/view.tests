@@ -72,13 +72,23 @@ fn panel_rows(state: App) -> List<Text> {
     .map(line => "{line.trim_prefix("│").cut_text("││").0.trim_suffix("│").trim()}")
 }
 
+fn warning_mark(names: [Text], unmatched: [Text]) -> Text {
+  if names.any(name => unmatched.has(name)) { "! " } else { "" }
+}
+
 // Expects each line of the outline, while the traveler at position `followed` is followed.
 fn check_outline(built: Kiosk, people: [Traveler], followed: Size) {
   journeys = people.map(person => model.journey(built, person.traits))
   faults = model.faults(built)
+  unmatched = model.unmatched(model.plan_of(built, people))
   shown = panel_rows(after_keys("t".repeat(followed), model.plan_of(built, people)))
   for row, line in model.rows(built.steps) {
-    mark = if faults.any(fault => fault.0 == row) { "✗ " } else { "" }
+    mark = if faults.any(fault => fault.0 == row) {
+      "✗ "
+    } else {
+      warning_mark(model.traits_named(line.entry, built.screens), unmatched)
+    }
+
     var expected = mark + "│ ".repeat(line.under.size)
     match line.entry {
       :branch(condition) => expected.add("▾ {words.condition(condition)}")
@@ -136,7 +146,9 @@ test "the travelers' results and the averages agree with a plain walk" (
 
     times = "{words.clock(made.seconds)} {words.clock(made.wasted)}"
     share = words.share(person.weight, sums.weight)
-    expect shown[at] == "{person.name} {person.weight} {share} {times} {made.repeats.size} {ending}"
+    mark = warning_mark(person.traits, model.unmatched(model.plan_of(built, people)))
+    expect shown[at]
+      == "{mark}{person.name} {person.weight} {share} {times} {made.repeats.size} {ending}"
   }
 
   averages = [

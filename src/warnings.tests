@@ -1,6 +1,8 @@
 import ./app { App }
 import ./driver { after_keys, clear_field, down, picture }
 import ./export
+import ./model { Kiosk, Stroke, TravelerSketch }
+import ./plan { Arrangement, Plan }
 
 fn top_line(state: App) -> Text { "{picture(state).lines()[0]}" }
 
@@ -57,4 +59,60 @@ test "a problem takes a warning's mark, and is explained first" {
   (_, some(rest)) =
     picture(state).cut_text("✗ Travelers reach Check booking") else panic("it's shown")
   expect rest.contains(`No traveler has "pets".`)
+}
+
+type FewStrokes = List<Stroke> where it.size <= 12
+type FewTravelers = List<TravelerSketch> where it.size <= 3
+
+// Selects a row, and expects its mark, and a sentence for each of these traits and no other.
+fn check_row(
+  whole: Plan,
+  tab: Str,
+  row: Size,
+  names: [Text],
+  opening: Str,
+  is_broken: Bool = false,
+) {
+  shown =
+    picture(after_keys(tab + down.repeat(row), whole), (160, 40)).lines().map(line => "{line}")
+  warned = names.filter(name => model.unmatched(whole).has(name))
+  expect shown[3 + row].starts_with("│! ") == (not warned.is_empty() and not is_broken)
+  expect shown.filter(line => line.starts_with("! "))
+    == warned.map(name => "! {opening} \"{name}\".")
+}
+
+test "just the unmatched traits get warnings, wherever in the plan they're named" (
+  strokes: FewStrokes,
+  sketches: FewTravelers,
+) {
+  // A third of the steps go in each of two arrangements, which leaves some screens unused.
+  built = model.build(strokes)
+  third = built.steps.size.ceil_div(3)
+  first = Kiosk { ..built, steps: built.steps.first_items(third) }
+  var whole = model.plan_of(first, model.travelers_from(sketches))
+  whole.arrangements.push(Arrangement { name: "B", steps: built.steps[third..].first_items(third) })
+
+  count = model.unmatched(whole).size
+  expect top_line(App.new(whole)).ends_with(" {count.with_noun("warning", "warnings")}")
+    == (count > 0)
+
+  for row, line in model.rows(first.steps) {
+    names = model.traits_named(line.entry, whole.screens)
+    check_row(
+      whole,
+      "1",
+      row,
+      names,
+      "No traveler has",
+      model.faults(first).any(fault => fault.0 == row),
+    )
+  }
+
+  for row, screen in whole.screens {
+    check_row(whole, "2", row, screen.turns_away, "No traveler has")
+  }
+
+  for row, person in whole.travelers {
+    check_row(whole, "3", row, person.traits, "No branch or check uses")
+  }
 }
