@@ -1,7 +1,6 @@
 # Notes
 
 ## Open questions
-- **Should a trait that no traveler has be flagged?** Here it isn't, so a check for "pets" turns away nobody who has "pet", and the figures give no warning. The forms only list the traits in use.
 - **Where should a plan go if it can't be saved?** Here it's printed at the end, and q doesn't ask first. So it's lost if the terminal is closed while the warning is up, or if it's longer than the scrollback. The alternative is a rescue file, which the program would need leave to write.
 
 ## Rules that must always hold
@@ -14,6 +13,7 @@
 7. Nobody's work is lost unannounced: not ours when a save fails, and not a colleague's when we save.
 8. An exported flow lists the outline that was checked: the same screens, in the same order, under the same branches.
 9. A line's Seen is the share of travelers, by weight, who visit it, and a traveler's last Clock is their time.
+10. A trait gets a warning exactly when it's unmatched: a listed check, or a branch in any arrangement, names it and no traveler has it, or a traveler has it and no such check or branch names it.
 
 ## Other rules
 - A route is what a traveler with any mix of traits really visits, whether or not a sample traveler has that mix. A trait keeps one answer along it. It ends at the first check that turns them away, and that check still needs its facts. A line that no route visits is never flagged.
@@ -21,6 +21,8 @@
 - A screen can't rely on a fact that it collects itself.
 - A branch relies on no fact. The kiosk is taken to know a traveler's traits, and only screens need facts.
 - An edit that breaks a rule is allowed and flagged, since reordering passes through broken arrangements. Only the export is refused.
+- A traveler of weight 0 and a check that's in no outline both count toward matching a trait. The top line counts each unmatched trait of the plan once, whichever arrangement is shown.
+- Warnings come last in a selected row's details. Travelers are marked in their own tab, and not in the panel beside the outline.
 - A screen that both checks and prints is taken to check first. A traveler who's turned away spends that screen's whole time.
 - Wasted time is all the time of a traveler who's sent to a desk. For one who finishes, it's the screens that did nothing but ask for facts that they'd already given.
 - Each fact that a screen collects again is one repeated question. A screen that collects nothing, prints or checks is never waste for a traveler who finishes.

@@ -23,7 +23,9 @@ A full-screen terminal program for putting an airport kiosk's check-in screens i
 | x | Exports the flow and its results as Markdown, to flow.md or the file given by `--export OUT` |
 | ? q | Lists the keys, or quits |
 
-A line is marked ✗ if some route reaches it without a fact that it needs, or if some route gets its printout and is turned away at a later screen. A route ends at the first check that turns its traveler away. Selecting it says which travelers that happens to. Such an arrangement can't be exported. NOTES.md has the finer rules.
+A line is marked ✗ if some route reaches it without a fact that it needs, or if some route gets its printout and is turned away at a later screen. A route ends at the first check that turns its traveler away. Selecting it says which travelers that happens to. Such an arrangement can't be exported.
+
+A line, a screen or a traveler is marked ! if it names a trait that's probably mistyped: one that no traveler has, or that no check or branch uses. Selecting it says which, and the top line counts these warnings. A ✗ takes the mark's place. A warning isn't a problem, so n skips it, and it makes no difference to the export. NOTES.md has the finer rules.
 
 The plan is a JSON file, in the form of src/sample.json.
 
@@ -33,6 +35,9 @@ These hold for any outline and any mix of traits, and not only for the sample tr
 **The rules of order**
 - An arrangement has no problems, and gets an export document, exactly when nobody visits a screen before its facts were collected, and nobody gets a printout and is turned away at a later screen.
 - Each screen that breaks a rule on some route has a problem of its own. Some travelers of the kind that a problem names do reach that screen without that fact, or do get that printout and are then turned away by that check. Wording a problem and drawing its ✗ are only tested.
+
+**Warnings**
+- The traits that are kept for warnings are exactly the unmatched ones of the plan as it is now. Marking their rows, wording them and showing their count are only tested.
 
 **The export**
 - The document's Flow is the outline that was checked: the same screens and branches, in the same order, each indented under its own branches. Each screen is given with its duration, what it needs and collects, whom it turns away and whether it prints. The table of results below it is only tested.
@@ -55,7 +60,7 @@ These proofs stop at the figures. That each one is drawn in the right row and co
 - Only a save and an export write files. A save writes the plan as it is now. It asks to replace only the contents that it last read or wrote, or tried to write, and W reads them afresh. Comparing them is the library's job, and that can miss a write that another kind of program makes at the same instant.
 
 ## What's only tested
-- Against a plain model, on generated plans whose screens need, collect and turn away several things each: where a move lands; adding, deleting and changing lines; and the marks and figures in the Outline, Travelers and Compare tabs and in the export's table.
+- Against a plain model, on generated plans whose screens need, collect and turn away several things each: where a move lands; adding, deleting and changing lines; the marks and figures in the Outline, Travelers and Compare tabs and in the export's table; and each row's warnings.
 - By reading generated exports back: that a reader finds the same flow, even with markup in the screens' names, and that it keeps both rules. A separate test has facts and traits that look like the export's own wording.
 - On generated plans and keys: that a plan reads back as it was saved, that no key crashes it, and that undo leads back to the start.
 - On generated groups of branches: that traits which have nothing to do with each other don't multiply the time that the check of facts takes.
@@ -72,6 +77,7 @@ Moving a line takes under 0.1 s in a typical outline of 1,000 screens with 200 t
 | kiosk, outline, plan | Screens and travelers, the outline and its moves, and the whole plan |
 | flow, trip, report | What a route is, one traveler's trip, and waste and averages |
 | rules, exits, search | The two rules of order, where travelers leave for a desk, and the search for a traveler who breaks one |
+| warnings | The traits that match nothing |
 | study, words, export | All the findings on an arrangement, their wording, and the Markdown |
 | rules_lemmas, export_spec | What only the proofs use: the rules for one screen at a time, and the text of an export's flow |
 | app, edits, forms | The state of the interface, and what the user can do to it |

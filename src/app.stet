@@ -3,6 +3,7 @@ import ./forms { Form }
 import ./outline { Line }
 import ./plan { Arrangement, Plan, Refusal }
 import ./study { Study }
+import ./warnings { unmatched_traits }
 
 pub table Tab | title: Str {
   outline     | "Outline"
@@ -29,6 +30,8 @@ pub type App {
   pub readonly plan: Frozen<Plan>,
   // One for each arrangement.
   pub readonly studies: List<Frozen<Study>>,
+  // The traits that get a warning.
+  pub readonly unmatched: Frozen<Set<Text>>,
   pub tab: Tab = :outline,
   pub cursor: Cursor = Cursor {},
   pub past: List<Snapshot> = [],
@@ -43,8 +46,9 @@ pub type App {
   // This is shown until the next key.
   pub notice: Notice? = none,
 }
-  // No figure goes stale.
+  // No figure or warning goes stale.
   claim are_current(@studies, @plan)
+  claim @unmatched.value == unmatched_traits(@plan)
 
 spec fn are_current(studies: [Frozen<Study>], version: Plan) -> Bool {
   studies.size == version.arrangements.size and every at, arrangement in version.arrangements {
@@ -56,7 +60,8 @@ pub fn App.new(take plan: Plan) -> App {
   studies = plan.arrangements.map(
     arrangement => Frozen.of(Study.new(plan.screens, plan.travelers, arrangement.steps))
   )
-  App { plan: Frozen.of(plan), studies }
+  unmatched = Frozen.of(unmatched_traits(plan))
+  App { plan: Frozen.of(plan), studies, unmatched }
 }
 
 pub fn App.arrangement(self) -> read Arrangement { @plan.arrangements[@cursor.arrangement] }
@@ -64,6 +69,11 @@ pub fn App.arrangement(self) -> read Arrangement { @plan.arrangements[@cursor.ar
 pub fn App.study(self) -> Frozen<Study> { @studies[@cursor.arrangement] }
 
 pub fn App.line(self) -> Line? { @studies[@cursor.arrangement].lines.get(@cursor.line) }
+
+// Those of a row's traits that get a warning.
+pub fn App.unmatched_among(self, traits: [Text]) -> List<Text> {
+  traits.filter(name => @unmatched.has(name))
+}
 
 pub fn App.tell(edit self, text: Str) { @notice = Notice { text } }
 
@@ -111,6 +121,7 @@ fn App.restore(edit self, snapshot: Snapshot) {
 
 fn App.adopt(edit self, take version: Frozen<Plan>) {
   @studies = version.arrangements.map(arrangement => @study_for(version, arrangement))
+  @unmatched = Frozen.of(unmatched_traits(version))
   @plan = version
   @is_saved = false
   @keep_cursor_in_lists()

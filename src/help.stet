@@ -20,6 +20,7 @@ const keys: [(Str, Str)] = [
   ("t T", "follow the next or previous traveler"),
   ("n", "go to the next line that breaks a rule"),
   ("", ""),
+  ("!", "a trait that matches nothing, and may be mistyped"),
   ("Seen", "the share of travelers who see a screen"),
   ("Clock", "the followed traveler's time so far"),
   ("━━╍╍", "a traveler's time, with the wasted part dashed"),

@@ -94,10 +94,18 @@ fn add_lines(steps: [Step], parent: Place, edit found: List<Line>) {
   }
 }
 
+pub spec fn branches_on(rows: [Row], name: Text) -> Bool {
+  any row in rows { row.entry is :branch(when) and when.subject() == name }
+}
+
 // The trait of each branch, from top to bottom.
 pub fn traits(steps: [Step]) -> List<Text> {
+  claim every name: Text { result.has(name) == branches_on(rows(steps), name) }
+
   var found = List<Text>()
-  for line in lines(steps) {
+  for at, line in lines(steps) {
+    invariant every name: Text { found.has(name) == branches_on(rows(steps)[..at], name) }
+
     if line.entry is :branch(condition) { found.push(condition.subject()) }
   }
 

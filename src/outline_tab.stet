@@ -6,7 +6,7 @@ import ./edits
 import ./forms { BranchForm, Picker }
 import ./outline { Direction }
 import ./study { Study }
-import ./widgets { bad, muted, number, number_column, plain, text_column, waste }
+import ./widgets { bad, caution, muted, number, number_column, plain, text_column, waste }
 import ./words
 
 const line_columns = [
@@ -23,7 +23,13 @@ pub fn show(edit app: App) {
     ui.panel("Travelers (t to follow)", width: :weighted(3), () => traveler_times(app, current))
   })
 
-  widgets.details(() => line_details(current, app.cursor.line))
+  widgets.details(() => if not current.lines.is_empty() {
+    line_details(current, app.cursor.line)
+    for name in app.unmatched_among(current.traits_at(app.cursor.line)) {
+      widgets.warning(words.nobody_has(name))
+    }
+  })
+
   handle_keys(edit app) catch refusal { app.refuse(refusal) }
 }
 
@@ -71,13 +77,13 @@ fn line_list(edit app: App, current: Study) {
     app.cursor.line,
     (row, column) => {
       stop = current.stop_of_line[row] else {
-        if column == 0 { line_name(current, row, Style { color: :cyan }) }
+        if column == 0 { line_name(app, current, row, Style { color: :cyan }) }
         return
       }
 
       style = if has_traveler and times[stop] is none { muted } else { plain }
       match column {
-        0 => line_name(current, row, style)
+        0 => line_name(app, current, row, style)
         1 => number(words.clock(current.stops[stop].screen.seconds), style)
         2 => number(words.share(current.audience[stop], current.report.totals.weight), style)
         else => if has_traveler and times[stop] is some(time) { number(words.clock(time)) }
@@ -86,7 +92,7 @@ fn line_list(edit app: App, current: Study) {
   )
 }
 
-fn line_name(current: Study, row: Size, style: Style) {
+fn line_name(app: App, current: Study, row: Size, style: Style) {
   line = current.lines[row]
   stop = current.stop_of_line[row]
   is_broken = current.is_broken(row)
@@ -95,8 +101,16 @@ fn line_name(current: Study, row: Size, style: Style) {
     :branch(condition) => "▾ {words.condition(condition)}"
   }
 
+  mark = if is_broken {
+    Run { text: "✗ ", style: bad }
+  } else if app.unmatched_among(current.traits_at(row)).is_empty() {
+    Run { text: "  ", style: plain }
+  } else {
+    Run { text: "! ", style: caution }
+  }
+
   var runs: List<Run> = [
-    Run { text: if is_broken { "✗ " } else { "  " }, style: bad },
+    mark,
     Run { text: "│ ".repeat(line.depth()), style: muted },
     Run { text: name, style: if is_broken { bad } else { style } },
   ]
@@ -148,8 +162,7 @@ fn traveler_times(app: App, current: Study) {
 }
 
 fn line_details(current: Study, row: Size) {
-  line = current.lines.get(row) else return
-  if line.entry is :branch(condition) {
+  if current.lines[row].entry is :branch(condition) {
     return ui.text("Only travelers {words.condition(condition)} see the steps under this branch.")
   }
 

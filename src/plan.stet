@@ -39,11 +39,13 @@ pub fn Plan.sample() -> Plan {
 }
 
 // Every trait that a traveler has, or that a check or a branch looks for.
-pub fn Plan.traits(self) -> List<Text> {
-  mentioned = @travelers.flat_map(traveler => traveler.traits)
-    + @screens.flat_map(screen => screen.turns_away)
+pub fn Plan.traits(self) -> List<Text> { Set.of(@traits_had() + @traits_asked_about()).keys() }
+
+pub fn Plan.traits_had(self) -> List<Text> { @travelers.flat_map(traveler => traveler.traits) }
+
+pub fn Plan.traits_asked_about(self) -> List<Text> {
+  @screens.flat_map(screen => screen.turns_away)
     + @arrangements.flat_map(arrangement => outline.traits(arrangement.steps))
-  Set.of(mentioned).keys()
 }
 
 // Every fact that a screen collects or needs.

@@ -27,7 +27,7 @@ pub fn show(edit app: App) {
       (row, column) => {
         screen = whole.screens[row]
         match column {
-          0 => ui.label(screen.name)
+          0 => widgets.row_name(screen.name, app.unmatched_among(screen.turns_away))
           1 => number(words.clock(screen.seconds))
           else => ui.label(words.duties(screen))
         }
@@ -37,6 +37,7 @@ pub fn show(edit app: App) {
 
   widgets.details(() => if whole.screens.get(app.cursor.screen) is some(screen) {
     ui.text("{screen.name}: {words.duties(screen)}")
+    for name in app.unmatched_among(screen.turns_away) { widgets.warning(words.nobody_has(name)) }
   })
 
   if ui.is_pressed(:char('a')) { app.form = :screen(ScreenForm {}) }

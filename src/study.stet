@@ -160,6 +160,12 @@ pub fn Study.is_broken(self, line: Size) -> Bool {
   @problems.any(problem => problem.stop == @stop_of_line[line])
 }
 
+// The trait of a line's branch, or those that its screen turns away.
+pub fn Study.traits_at(self, line: Size) -> List<Text> {
+  if @lines[line].entry is :branch(condition) { return [condition.subject()] }
+  @stops[@stop_of_line[line] else panic("each screen's line has a stop")].screen.turns_away
+}
+
 // How long a traveler has spent by the end of each stop, or none for a stop that they don't see.
 pub fn Study.running_times(self, traveler: Size) -> List<Int?> {
   require traveler < @report.outcomes.size

@@ -32,7 +32,13 @@ pub fn show(edit app: App) {
       columns,
       whole.travelers.size,
       app.cursor.traveler,
-      (row, column) => cell(whole.travelers[row], current.report.outcomes[row], current, column),
+      (row, column) => cell(
+        app,
+        whole.travelers[row],
+        current.report.outcomes[row],
+        current,
+        column,
+      ),
     )
   })
 
@@ -42,6 +48,8 @@ pub fn show(edit app: App) {
     if not outcome.repeats.is_empty() {
       ui.text("Asked again for {words.repeats(outcome, current.stops)}.", style: waste)
     }
+
+    for name in app.unmatched_among(traveler.traits) { widgets.warning(words.nothing_uses(name)) }
   })
 
   if ui.is_pressed(:char('a')) { app.form = :traveler(TravelerForm {}) }
@@ -54,9 +62,9 @@ pub fn show(edit app: App) {
   }
 }
 
-fn cell(traveler: Traveler, outcome: Outcome, current: Study, column: Size) {
+fn cell(app: App, traveler: Traveler, outcome: Outcome, current: Study, column: Size) {
   match column {
-    0 => ui.label(traveler.name)
+    0 => widgets.row_name(traveler.name, app.unmatched_among(traveler.traits))
     1 => number("{traveler.weight}")
     2 => number(words.share(traveler.weight, current.report.totals.weight))
     3 => number(words.clock(outcome.trip.seconds))

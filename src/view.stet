@@ -8,7 +8,7 @@ import ./help
 import ./outline_tab
 import ./screens_tab
 import ./travelers_tab
-import ./widgets { bad, good, muted }
+import ./widgets { bad, caution, good, muted }
 import ./words
 
 pub fn show(edit app: App) {
@@ -53,6 +53,9 @@ fn header(edit app: App) {
     ui.label(app.arrangement().name, style: Style { bold: true }, align: :right, width: :fill)
     count = app.study().problems.size
     ui.label(" {words.verdict(count)} ", style: if count == 0 { good } else { bad })
+    if not app.unmatched.is_empty() {
+      ui.label("{app.unmatched.size.with_noun("warning", "warnings")} ", style: caution)
+    }
   })
 }
 

@@ -214,7 +214,8 @@ test "no keys crash it at any size, no figure goes stale, and undo leads back to
     }
 
     _ = render(edit session, edit state)
-    expect state.studies == App.new(state.plan.value).studies
+    fresh = App.new(state.plan.value)
+    expect state.studies == fresh.studies and state.unmatched == fresh.unmatched
   }
 
   while not state.past.is_empty() { state.undo() }

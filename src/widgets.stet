@@ -7,6 +7,7 @@ pub const muted = Style { dim: true }
 pub const bad = Style { color: :red }
 pub const good = Style { color: :green }
 pub const waste = Style { color: :yellow }
+pub const caution = Style { color: :yellow, bold: true }
 
 pub fn text_column(title: Str, width: ui.Length = :fill) -> ui.TableColumn {
   ui.TableColumn { title, width }
@@ -18,6 +19,13 @@ pub fn number_column(title: Str) -> ui.TableColumn {
 }
 
 pub fn number(text: Str, style: Style = plain) { ui.label(text, style: style, align: :right) }
+
+// A name in a list, which is marked if its row has unmatched traits.
+pub fn row_name(name: Str, unmatched: [Text]) {
+  if unmatched.is_empty() { ui.label(name) } else { ui.label("! {name}", style: caution) }
+}
+
+pub fn warning(text: Str) { ui.text("! {text}", style: caution) }
 
 // A bar as long as `total` is against `longest`, whose wasted part is shaded.
 pub fn time_bar(total: F64, wasted: F64, longest: F64) {

@@ -51,6 +51,11 @@ pub fn problem(found: Problem, stops: [Stop]) -> Text {
   }
 }
 
+// The warnings for an unmatched trait: where a check or a branch names it, and where it's had.
+pub fn nobody_has(name: Str) -> Text { "No traveler has \"{name}\"." }
+
+pub fn nothing_uses(name: Str) -> Text { "No branch or check uses \"{name}\"." }
+
 pub fn verdict(problem_count: Size) -> Text {
   if problem_count == 0 { "✓ valid" } else { "✗ {problem_count.with_noun("problem", "problems")}" }
 }
