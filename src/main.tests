@@ -4,6 +4,7 @@ import extra/tui
 import server/scenarios {
   HostProcess, becomes_true, main_host, read_file, run_command, start_command, write_file,
 }
+import ./driver { after_keys }
 
 const leave_full_screen = "\x1b[?1049l"
 
@@ -98,6 +99,38 @@ test "a plan that can't be saved is printed at the end" with scenarios {
     process.type_text("q")
     expect process.wait_for_exit(1s) == 1 and read_file("plan.json") == `{}`
     expect process.terminal_output().contains(`"name": "Ann"`)
+  })
+}
+
+fn plan_in(path: Str) -> Plan? { Plan.from_json(try read_file(path)) }
+
+// The first of two people deletes a line, and the second moves one. Returns the second.
+fn lose_a_conflict() -> HostProcess {
+  write_file("p.json", Plan.sample().to_json())
+  (first, second) = (launch("p.json"), launch("p.json"))
+  first.type_text("dq")
+  expect first.wait_for_exit(1s) == 0
+  press(second, "J", "Not saved")
+  second
+}
+
+test "an unsaved plan goes to a new file each time, and a saved one makes none" with scenarios {
+  scenarios.run(main, autostart: false, () => {
+    (deleted, moved) = (after_keys("d").plan.value, after_keys("J").plan.value)
+    closed = lose_a_conflict()
+    expect read_file("p.json.unsaved") is none
+    closed.signal(:hup)
+    expect closed.wait_for_exit(6s) == 129
+    expect plan_in("p.json") == deleted and plan_in("p.json.unsaved") == moved
+
+    quitter = lose_a_conflict()
+    quitter.type_text("Jq")
+    expect quitter.wait_for_exit(1s) == 1
+    expect plan_in("p.json.unsaved2") == after_keys("JJ").plan.value
+    expect plan_in("p.json") == deleted and plan_in("p.json.unsaved") == moved
+    said = quitter.terminal_output() + quitter.stderr()
+    expect said.contains("p.json.unsaved2") and not said.contains(`"screens"`)
+    expect read_file("p.json.unsaved3") is none
   })
 }
 
