@@ -1,5 +1,7 @@
 // These tests run the real main on a simulated machine, with a terminal and a disk.
 import file_details
+import io
+import tasks
 import extra/tui
 import server/scenarios {
   HostProcess, becomes_true, main_host, read_file, run_command, start_command, write_file,
@@ -131,6 +133,70 @@ test "an unsaved plan goes to a new file each time, and a saved one makes none" 
     said = quitter.terminal_output() + quitter.stderr()
     expect said.contains("p.json.unsaved2") and not said.contains(`"screens"`)
     expect read_file("p.json.unsaved3") is none
+  })
+}
+
+type Obstacle = changed | no_access | slow_colleague
+
+fn obstruct(path: Path, obstacle: Obstacle) {
+  match obstacle {
+    :changed => io.save(path, `{}`)
+    :no_access => main_host().edit_disk(disk => disk.denied = [path.display()])
+    :slow_colleague => io.update(path, _ => {
+      _ = tasks.sleep(10s)
+      []
+    })
+  }
+}
+
+type WayOut = q | control_c | closed_input | hangup | terminate | interrupt
+
+// Ends the program, and returns the exit code that it should have if its plan is unsaved.
+fn leave(process: HostProcess, way: WayOut) -> Int {
+  match way {
+    :q => process.type_text("q")
+    :control_c => process.type_text("\x03")
+    :closed_input => process.close_input()
+    :hangup => process.signal(:hup)
+    :terminate => process.signal(:term)
+    :interrupt => process.signal(:int)
+  }
+
+  match way {
+    :q | :control_c | :closed_input => 1
+    :hangup => 129
+    :terminate => 143
+    :interrupt => 130
+  }
+}
+
+test "whatever stops the save and however it ends, the edits are in a file that's new"
+    with scenarios {
+  (obstacle, way, taken) = (each(Obstacle.all), each(WayOut.all), each(0..3))
+
+  // No key is read while a save waits for its turn.
+  if obstacle == :slow_colleague and way is :q | :control_c | :closed_input { return }
+
+  scenarios.run(main, autostart: false, () => {
+    names = ["team/p.json.unsaved", "team/p.json.unsaved2", "team/p.json.unsaved3"]
+    write_file("team/p.json", Plan.sample().to_json())
+    for name in names[..taken] { write_file(name, "someone's work") }
+    process = launch("team/p.json")
+    _ = tasks.all(
+      () => obstruct("team/p.json", obstacle),
+      () => {
+        _ = tasks.sleep(1s)
+        process.type_text("J")
+        _ = tasks.sleep(1s)
+        code = leave(process, way)
+        expect process.wait_for_exit(6s) == code
+      },
+    )
+
+    expect plan_in(names[taken]) == after_keys("J").plan.value
+    expect names[..taken].all(name => read_file(name) == "someone's work")
+    said = process.terminal_output() + process.stderr()
+    expect said.contains(names[taken]) and not said.contains(`"screens"`)
   })
 }
 
