@@ -1,7 +1,7 @@
 # Notes
 
 ## Open questions
-- **Where should a plan go if it can't be saved?** Here it's printed at the end, and q doesn't ask first. So it's lost if the terminal is closed while the warning is up, or if it's longer than the scrollback. The alternative is a rescue file, which the program would need leave to write.
+There are none.
 
 ## Rules that must always hold
 1. In an exported flow, a screen relies on a fact only if every route to it collects that fact first.
@@ -14,6 +14,7 @@
 8. An exported flow lists the outline that was checked: the same screens, in the same order, under the same branches.
 9. A line's Seen is the share of travelers, by weight, who visit it, and a traveler's last Clock is their time.
 10. A trait gets a warning exactly when it's unmatched: a listed check, or a branch in any arrangement, names it and no traveler has it, or a traveler has it and no such check or branch names it.
+11. A rescued plan opens with all our edits, and never replaces a file.
 
 ## Other rules
 - A route is what a traveler with any mix of traits really visits, whether or not a sample traveler has that mix. A trait keeps one answer along it. It ends at the first check that turns them away, and that check still needs its facts. A line that no route visits is never flagged.
@@ -35,6 +36,7 @@
 - Deleting a branch deletes what's under it. Undo goes back to the start of the session.
 - Branches nest up to 127 deep, which is as much as the file can hold.
 - A file that isn't a valid plan is reported and left alone. A new file isn't made until there's something in it.
-- If a save fails, a warning stays up and it's tried again, even if the failed save had already replaced the file. If someone else has changed the file, it isn't overwritten until the user presses W. A plan that's still unsaved at the end is printed, and the exit code is 1 unless a signal ended the program.
+- If a save fails, a warning stays up and it's tried again, even if the failed save had already replaced the file. If someone else has changed the file, it isn't overwritten until the user presses W.
+- At the end, one last save is tried, which waits up to 2.5 s for a colleague's save to finish. If it fails, the plan is rescued, and the exit code is 1 unless a signal ended the program. A folder or a link that has a rescue file's name counts as taking it. Rescue files are never removed, or mentioned at the next start.
 - A colleague's change to the file is noticed when we next save an edit. If they overwrite our saved work and we only quit or export, nothing says that the file no longer has it.
 - An export asks before it replaces a file, and is never written to the plan's path, even before the plan has a file.

@@ -27,7 +27,7 @@ A line is marked ✗ if some route reaches it without a fact that it needs, or i
 
 A line, a screen or a traveler is marked ! if it names a trait that's probably mistyped: one that no traveler has, or that no check or branch uses. Selecting it says which, and the top line counts these warnings. A ✗ takes the mark's place. A warning isn't a problem, so n skips it, and it makes no difference to the export. NOTES.md has the finer rules.
 
-The plan is a JSON file, in the form of src/sample.json.
+The plan is a JSON file, in the form of src/sample.json. If it's still unsaved when the program ends, by q, a signal or a closed terminal, it's *rescued* to a new file beside it: plan.json.unsaved, or if that's taken, plan.json.unsaved2 and so on. The program says which, and you can open that file like any plan. The plan is printed only if that fails too.
 
 ## What's proved
 These hold for any outline and any mix of traits, and not only for the sample travelers. They're about calls that finish, and don't rule out a panic.
@@ -57,14 +57,15 @@ These proofs stop at the figures. That each one is drawn in the right row and co
 **Moving and saving**
 - A move loses and duplicates no line. The line arrives with all that's under it, and the others keep their order and their branches. Which line a key moves, and where to, are only tested.
 - An edit, an undo or a redo that changes the plan leaves it due to be saved, and a save that fails leaves it due.
-- Only a save and an export write files. A save writes the plan as it is now. It asks to replace only the contents that it last read or wrote, or tried to write, and W reads them afresh. Comparing them is the library's job, and that can miss a write that another kind of program makes at the same instant.
+- Only a save, a rescue and an export write files. A save writes the plan as it is now. It asks to replace only the contents that it last read or wrote, or tried to write, and W reads them afresh. Comparing them is the library's job, and that can miss a write that another kind of program makes at the same instant.
+- If the last save fails, the plan as it is now is rescued, and something is printed in its place only if that fails. A rescue writes nothing but that plan, by a library call that refuses a name that's taken. The file's name, that it opens, and that every way of ending leads to the last save are only tested.
 
 ## What's only tested
 - Against a plain model, on generated plans whose screens need, collect and turn away several things each: where a move lands; adding, deleting and changing lines; the marks and figures in the Outline, Travelers and Compare tabs and in the export's table; and each row's warnings.
 - By reading generated exports back: that a reader finds the same flow, even with markup in the screens' names, and that it keeps both rules. A separate test has facts and traits that look like the export's own wording.
 - On generated plans and keys: that a plan reads back as it was saved, that no key crashes it, and that undo leads back to the start.
 - On generated groups of branches: that traits which have nothing to do with each other don't multiply the time that the check of facts takes.
-- On a simulated machine: saving, with crashes, a full disk, retries and two people at once; printing a plan that can't be saved; and writing the export, but never to the plan's path.
+- On a simulated machine: saving, with crashes, a full disk, retries and two people at once; rescuing a plan after each way of ending, with disk failures and two rescues at once, and printing one that can't be rescued; and writing the export, but never to the plan's path.
 - By examples: the forms, the wording, and the rest of what the terminal shows.
 
 Names, and that each screen in an outline is listed, are checked at run time, on each load and edit.
@@ -82,5 +83,5 @@ Moving a line takes under 0.1 s in a typical outline of 1,000 screens with 200 t
 | rules_lemmas, export_spec | What only the proofs use: the rules for one screen at a time, and the text of an export's flow |
 | app, edits, forms | The state of the interface, and what the user can do to it |
 | view, the four tabs, dialogs, help, widgets | The terminal and its keys |
-| main, plan_file | Starting, saving and writing the export |
+| main, plan_file | Starting, saving, rescuing and writing the export |
 | model.tests | Generated kiosks, and the plain model that the tests compare with |

@@ -6,6 +6,7 @@ import file_details
 import io
 import screen_io { ScreenIo }
 import system
+import tasks
 import terminal
 import extra/term_ui as ui
 import ./app { App }
@@ -25,11 +26,20 @@ Options is cli.Cli { file as "FILE", export as "--export OUT" }
 
 // How long the program has to finish after a signal such as SIGTERM.
 const time_to_stop = 5s
+
+// A save that's kept waiting has to leave some of that time for a rescue.
+const time_for_last_save = time_to_stop / 2
 const save_interval = 250ms
 
 // The plan's file is only written by a save that looks for a colleague's change, and any other file
-// only by an export.
-claim never uses files except [plan_file.open, PlanFile.save, PlanFile.allow_overwrite, export_flow]
+// only by an export or a rescue.
+claim never uses files except [
+  plan_file.open,
+  PlanFile.save,
+  PlanFile.allow_overwrite,
+  plan_file.rescue,
+  export_flow,
+]
 
 type State { app: App, file: PlanFile }
 
@@ -140,15 +150,26 @@ fn start(options: Options) -> State {
   State { app: App.new(found else Plan {}), file }
 }
 
-// Returns false if the plan couldn't be saved, and was printed instead.
-fn save_or_print(edit state: State, path: Path) -> Bool {
+// Returns false if the plan couldn't be saved, and was rescued instead.
+fn save_or_rescue(edit state: State, path: Path) -> Bool {
   claim result == state.app.is_saved
-  claim result or Console.print called
+
+  // An unsaved plan goes to a file of its own, and is printed only if that fails.
+  claim result
+    or (any plan_file.rescue(_, version) returned _ { version == state.app.plan.value })
+    or Console.print called
+  claim before Console.print(_) { plan_file.rescue called and not plan_file.rescue returned _ }
+  claim if result { plan_file.rescue never called }
 
   if state.app.is_saved { return true }
-  state.save(path) catch e {
-    Console.print(state.app.plan.to_json())
-    Log.line("kioskflow: can't save the plan, so it's printed above: {e}")
+  tasks.limit_waits(time_for_last_save, () => state.save(path)) catch e {
+    name = plan_file.rescue(path, state.app.plan) catch second {
+      Console.print(state.app.plan.to_json())
+      Log.line("kioskflow: can't save the plan, so it's printed above: {e}; {second}")
+      return false
+    }
+
+    Log.line("kioskflow: can't save the plan, so it's in {name}: {e}")
     return false
   }
 
@@ -166,7 +187,7 @@ fn main() -> u8 {
     none
   }
 
-  if not save_or_print(edit state, options.file.path()) { return 1 }
+  if not save_or_rescue(edit state, options.file.path()) { return 1 }
   match ending {
     some(:quit) => 0
     some(:interrupted) => 130  // as a shell reports Ctrl-C

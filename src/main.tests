@@ -93,14 +93,16 @@ test "of two people who edit at once, one is saved and the other is told" with s
   })
 }
 
-test "a plan that can't be saved is printed at the end" with scenarios {
+test "a plan that can't be saved or rescued is printed at the end" with scenarios {
   scenarios.run(main, autostart: false, () => {
     process = launch("plan.json")
     write_file("plan.json", `{}`)
+    main_host().edit_disk(disk => disk.free_bytes = 0)
     press(process, "3aAnn\t1\r", "Not saved")
     process.type_text("q")
     expect process.wait_for_exit(1s) == 1 and read_file("plan.json") == `{}`
     expect process.terminal_output().contains(`"name": "Ann"`)
+    expect read_file("plan.json.unsaved") is none
   })
 }
 

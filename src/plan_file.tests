@@ -1,5 +1,7 @@
+import file_details
 import sim
 import system { FakeDisk }
+import tasks
 
 fn disk_with_plan() -> FakeDisk {
   var disk = FakeDisk.new()
@@ -45,4 +47,27 @@ test "whatever fails, a colleague's change is never overwritten" {
   Fs.files["plan.json"] = theirs.to_json().into_bytes()
   simulate(() => for _ in 0..2 { expect file.save("plan.json", Plan.sample()) fails _ })
   expect open("plan.json").1 == theirs
+}
+
+test "whatever fails, a rescue replaces nothing, and one that succeeds has the whole plan" {
+  io.save("plan.json.unsaved", "earlier")
+  name: Text? =
+    simulate(() => sim.with_crashes(() => rescue("plan.json", Plan.sample()) catch _ { none }))
+  Disk.restart(Sim.below(9))
+  expect io.read_text("plan.json.unsaved") == "earlier" and open("plan.json").1 == Plan {}
+  if name is some(file) { expect open("./{file}").1 == Plan.sample() }
+}
+
+test "two rescues at once get a file each" {
+  versions = [Plan.sample(), Plan { screens: Plan.sample().screens }]
+  names = tasks.map(versions, version => rescue("plan.json", version))
+  expect names.sorted() == ["plan.json.unsaved", "plan.json.unsaved2"]
+  for at, name in names { expect open("./{name}").1 == versions[at] }
+}
+
+test "a name that a folder or a link has is taken" {
+  io.make_folders("plan.json.unsaved")
+  file_details.make_symlink("missing", "plan.json.unsaved2")
+  file_details.make_symlink("/tmp/elsewhere", "plan.json.unsaved3")
+  expect rescue("plan.json", Plan.sample()) == "plan.json.unsaved4"
 }

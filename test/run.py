@@ -1,7 +1,7 @@
 #!/usr/bin/env python3
 """Types into the built program on a terminal of its own: on the sample, and on plans that are far
 larger than a real kiosk's."""
-import fcntl, json, os, pty, re, select, struct, termios, time
+import fcntl, json, os, pty, re, select, signal, struct, termios, time
 
 PROGRAM = os.environ["PROGRAM"]
 LARGEST = 2**32 - 1
@@ -18,13 +18,17 @@ def wait_for(terminal, text):
             os.write(terminal, REDRAW)  # A frame sends only what changed, which may split the text.
 
 
-def play(arguments, moves):
-    """Types each group of keys and waits for its text to show. Then it quits."""
+def launch(arguments):
     child, terminal = pty.fork()
     if child == 0:
         fcntl.ioctl(0, termios.TIOCSWINSZ, struct.pack("HHHH", 24, 80, 0, 0))
         os.execv(PROGRAM, [PROGRAM, *arguments])
+    return child, terminal
 
+
+def play(arguments, moves):
+    """Types each group of keys and waits for its text to show. Then it quits."""
+    child, terminal = launch(arguments)
     for keys, text in moves:
         os.write(terminal, keys.encode())
         wait_for(terminal, text)
@@ -91,3 +95,18 @@ assert open("large.md").read().count("- **S") == 1000
 with open("checked.json", "w") as file:
     json.dump(checked_plan(), file)
 play(["checked.json"], [("", "✓ valid"), ("d", "✗ 2 problems")])
+
+# The terminal is closed during a conflict, on a plan that's outside the working folder.
+os.mkdir("elsewhere")
+os.chdir("elsewhere")
+child, terminal = launch(["../large.json"])
+wait_for(terminal, "Average")
+with open("../large.json", "w") as file:
+    file.write("{}")
+os.write(terminal, b"d")
+wait_for(terminal, "Not saved")
+os.close(terminal)
+assert os.waitstatus_to_exitcode(os.waitpid(child, 0)[1]) == -signal.SIGHUP
+assert open("../large.json").read() == "{}"
+assert len(json.load(open("../large.json.unsaved"))["arrangements"][0]["steps"]) == 999
+play(["../large.json.unsaved"], [("", "Large ✓ valid")])
