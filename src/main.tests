@@ -224,6 +224,16 @@ test "a file that isn't a plan is reported, and left alone" with scenarios {
   })
 }
 
+test "a file with spaces around a screen's name is reported, and left alone" with scenarios {
+  scenarios.run(main, autostart: false, () => {
+    source = `{"screens": [{"name": " Print pass ", "seconds": 8}]}`
+    write_file("plan.json", source)
+    result = run_command("plan.json")
+    expect result.stderr.contains(`Write the screen " Print pass " as "Print pass".`)
+    expect result.exit_code == 1 and read_file("plan.json") == source
+  })
+}
+
 test "it says so if there's no terminal" with scenarios {
   scenarios.run(main, autostart: false, () => {
     result = run_command("plan.json")
