@@ -27,6 +27,25 @@ test "names can't be blank, unprintable or the same but for case" {
     == `The screen "a" is listed twice.`
 }
 
+test "no name begins or ends with a space of any kind, though it may have one inside" {
+  (kind, fields) =
+    each(("screen", `,"seconds":1`), ("traveler", `,"weight":1`), ("arrangement", ""))
+  for code in 0..0x10000 {
+    space = Char.of(u32(code)) else continue
+    if not space.is_space() or space.is_unsafe_to_print() { continue }
+    plain = "A{space}b"
+    for name in [plain, "{space}{plain}", "{plain}{space}", "{space} {plain} {space}"] {
+      expected: Text = if name == plain {
+        ""
+      } else {
+        "Write the {kind} \"{name}\" as \"{plain}\"."
+      }
+
+      expect complaint("\{\"{kind}s\":[\{\"name\":\"{name}\"{fields}}]}") == expected
+    }
+  }
+}
+
 test "a fact has one spelling" {
   expect complaint(with_screen(`"name":"A","seconds":1,"needs":["Seat "]`))
     == `Write the fact "Seat " as "seat".`
