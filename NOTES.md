@@ -31,6 +31,7 @@ There are none.
 - Averages are rounded to a tenth, and shares to a percent, but only nobody is 0% and only everybody is 100%.
 - A column grows to hold its figures. If the terminal is short of room, names are cut first.
 - Facts and traits are in lower case and have no commas. A plan can't have two that are the same in capitals, such as größe and grösse. Two screens, travelers or arrangements can't have names that differ only in case.
+- No name begins or ends with a space, of any kind. A form trims it, and a file that has one is refused, with the spelling to use.
 - Where a screen's duties are listed, a fact or a trait that could be misread, such as one with a semicolon, is put in quotes.
 - A screen can be used any number of times, and an edit to it shows everywhere. It can't be deleted while an outline uses it, and nor can the last arrangement.
 - Deleting a branch deletes what's under it. Undo goes back to the start of the session.

@@ -93,7 +93,17 @@ pub fn Plan.validate(self) {
   validate_distinct("trait", @traits())
 }
 
+// A space at either end of a name would spoil its markup in an export.
 fn validate_names(kind: Str, names: [Text]) {
+  validate_usable(kind, names)
+  for name in names {
+    if name != unicode.trim(name) {
+      fail Refusal { reason: "Write the {kind} \"{name}\" as \"{unicode.trim(name)}\"." }
+    }
+  }
+}
+
+fn validate_usable(kind: Str, names: [Text]) {
   var seen = Set<Text>()
   for name in names {
     if unicode.trim(name).is_empty() { fail Refusal { reason: "Every {kind} needs a name." } }
@@ -112,7 +122,7 @@ pub fn tag_spelling(typed: Str) -> Text { unicode.nfc(unicode.lower(unicode.trim
 
 // Facts and traits are matched exactly, so each has only one spelling. Commas separate them.
 fn validate_tags(kind: Str, tags: [Text]) {
-  validate_names(kind, tags)
+  validate_usable(kind, tags)
   for tag in tags {
     if tag.has(',') {
       fail Refusal { reason: "The {kind} \"{tag}\" can't have a comma in it." }
