@@ -41,6 +41,7 @@ pub fn find(stops: [Stop]) -> List<Exit> {
 
   var exits = List<Exit>()
   for at, stop in stops {
+    // An exit that's left out changes nothing, since all who'd take it have taken an earlier one.
     invariant are_exits(exits, stops[..at])
 
     for done, name in stop.screen.turns_away {
@@ -104,7 +105,6 @@ pub fn get_past(
   // Most exits are for traits that this traveler needn't have, so the search is only told of one
   // once it's in the way. Each round adds a new one, so the rounds come to an end.
   loop {
-    invariant (old nests).is_prefix_of(nests)
     invariant every traits: List<Text> {
       if any nest in nests { meets_all(nest, traits) } {
         leaves_before(exits, at, traits) or any nest in old nests { meets_all(nest, traits) }

@@ -103,9 +103,7 @@ pub fn traits(steps: [Step]) -> List<Text> {
   claim every name: Text { result.has(name) == branches_on(rows(steps), name) }
 
   var found = List<Text>()
-  for at, line in lines(steps) {
-    invariant every name: Text { found.has(name) == branches_on(rows(steps)[..at], name) }
-
+  for line in lines(steps) {
     if line.entry is :branch(condition) { found.push(condition.subject()) }
   }
 

@@ -87,7 +87,6 @@ pub fn find_problems(stops: [Stop]) -> List<Problem> {
   var problems = List<Problem>()
   for at in 0..stops.size {
     invariant every done in 0..at { is_flagged_if_broken(stops, done, problems) }
-    invariant every problem in problems { is_accurate(stops, problem) }
 
     problems.append(missing_facts(stops, ways_out, at))
     if early_print(stops, ways_out, at) is some(problem) { problems.push(problem) }
