@@ -6,7 +6,8 @@ import ./outline { Row, Step, branch_rows, rows }
 pub data Stop { screen: Screen, conditions: List<Condition> }
 
 // The screens that a traveler with these traits is shown, in order, if no check turns them away.
-// This says what an outline means, and the claims about time and the rules are in its terms.
+// This says what an outline means. The claims about time and the rules are about the part of it
+// that's `visited`.
 pub spec fn route(screens: [Screen], steps: [Step], traits: [Text]) -> [Screen] {
   steps.flat_map(step => step_route(screens, step, traits))
 }
