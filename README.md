@@ -70,7 +70,7 @@ These proofs stop at the figures. That each one is drawn in the right row and co
 
 Names, and that each screen in an outline is listed, are checked at run time, on each load and edit. The runtime doesn't limit which files the program may write, since a rescue file can be in any folder. That it writes only the plan, a rescue file beside it and the export rests on the claims and tests above.
 
-Moving a line takes under 0.1 s in a typical outline of 1,000 screens with 200 travelers. The check of the rules is exact, and no key works while it runs. It takes 0.2 to 0.6 s if hundreds of checks turn away the same traits that the branches ask about, and about 3 s if 500 screens need a fact that's collected under each of 100 traits. An outline that's contrived to tangle dozens of traits can make it far slower.
+Moving a line takes under 0.1 s in a typical outline of 1,000 screens with 200 travelers. The check of the rules is exact, and no key works while it runs. It can take over half a second if hundreds of checks turn away the same traits that the branches ask about, and about 3 s if 500 screens need a fact that's collected under each of 100 traits. An outline that's contrived to tangle dozens of traits can make it far slower.
 
 ## Where things are
 | In src/ | What it has |
