@@ -15,6 +15,10 @@ There are none.
 9. A line's Seen is the share of travelers, by weight, who visit it, and a traveler's last Clock is their time.
 10. A trait gets a warning exactly when it's unmatched: a listed check, or a branch in any arrangement, names it and no traveler has it, or a traveler has it and no such check or branch names it.
 11. A rescued plan opens with all our edits, and never replaces a file.
+12. The program writes only the plan, the export and rescue files.
+13. A suggestion changes only the order. With any mix of traits, whoever finished still finishes, having visited the same screens as often, and whoever went to a desk still does.
+14. A suggestion keeps both rules of order, and no line crosses a pin.
+15. A suggestion from a valid arrangement has a lower average time, before rounding.
 
 ## Other rules
 - A route is what a traveler with any mix of traits really visits, whether or not a sample traveler has that mix. A trait keeps one answer along it. It ends at the first check that turns them away, and that check still needs its facts. A line that no route visits is never flagged.
@@ -34,10 +38,15 @@ There are none.
 - No name begins or ends with a space, of any kind. A form trims it, and a file that has one is refused, with the spelling to use.
 - Where a screen's duties are listed, a fact or a trait that could be misread, such as one with a semicolon, is put in quotes.
 - A screen can be used any number of times, and an edit to it shows everywhere. It can't be deleted while an outline uses it, and nor can the last arrangement.
+- A pin belongs to one screen line, and a branch can't have one. It's saved, can be undone, and stays through a move, a rename, a copy and a suggestion. It doesn't restrict moves by hand, and changes no figure, problem or export.
+- A suggestion keeps each screen line under branches with the same conditions, nested in the same order. Neighboring lines share their branches from the outermost inward, as far as those agree, and empty branches are left out.
+- A suggestion is made whenever some order keeps the rules and the pins, unless the original is valid and nothing quicker is found. One from a flagged arrangement may be slower than it.
+- With up to 16 screen lines, pinned ones included, a suggestion is the quickest such order. Among equals, at the first place where two differ, a check beats any other screen, and otherwise the line that was earlier wins. If the travelers have no weight, all orders are equal.
+- A suggestion goes just after its original, and becomes current. Its name is the original's with " reordered", or else " reordered 2" and so on. A name that differs only in case counts as taken.
 - Deleting a branch deletes what's under it. Undo goes back to the start of the session.
 - Branches nest up to 127 deep, which is as much as the file can hold.
 - A file that isn't a valid plan is reported and left alone. A new file isn't made until there's something in it.
 - If a save fails, a warning stays up and it's tried again, even if the failed save had already replaced the file. If someone else has changed the file, it isn't overwritten until the user presses W.
-- At the end, one last save is tried, which waits up to 2.5 s for a colleague's save to finish. If it fails, the plan is rescued, and the exit code is 1 unless a signal ended the program. A folder or a link that has a rescue file's name counts as taking it. Rescue files are never removed, or mentioned at the next start.
+- At the end, one last save is tried, which waits up to 2.5 s for a colleague's save to finish. If it fails, the plan is rescued to the working folder, wherever its own file is, and the exit code is 1 unless a signal ended the program. A folder or a link that has a rescue file's name counts as taking it. Rescue files are never removed, or mentioned at the next start.
 - A colleague's change to the file is noticed when we next save an edit. If they overwrite our saved work and we only quit or export, nothing says that the file no longer has it.
 - An export asks before it replaces a file, and is never written to the plan's path, even before the plan has a file.
