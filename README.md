@@ -27,7 +27,7 @@ A line is marked ✗ if some route reaches it without a fact that it needs, or i
 
 A line, a screen or a traveler is marked ! if it names a trait that's probably mistyped: one that no traveler has, or that no check or branch uses. Selecting it says which, and the top line counts these warnings. A ✗ takes the mark's place. A warning isn't a problem, so n skips it, and it makes no difference to the export. NOTES.md has the finer rules.
 
-The plan is a JSON file, in the form of src/sample.json. If it's still unsaved when the program ends, by q, a signal or a closed terminal, it's *rescued* to a new file beside it: plan.json.unsaved, or if that's taken, plan.json.unsaved2 and so on. The program says which, and you can open that file like any plan. The plan is printed only if that fails too.
+The plan is a JSON file, in the form of src/sample.json. If it's still unsaved when the program ends, by q, a signal or a closed terminal, it's *rescued* to a new file in the working folder, named after its own: plan.json.unsaved, or if that's taken, plan.json.unsaved2 and so on. The program says which, and you can open that file like any plan. The plan is printed only if that fails too.
 
 ## What's proved
 These hold for any outline and any mix of traits, and not only for the sample travelers. They're about calls that finish, and don't rule out a panic.
@@ -68,7 +68,7 @@ These proofs stop at the figures. That each one is drawn in the right row and co
 - On a simulated machine: saving, with crashes, a full disk, retries and two people at once; rescuing a plan after each way of ending, with disk failures and two rescues at once, and printing one that can't be rescued; and writing the export, but never to the plan's path.
 - By examples: the forms, the wording, and the rest of what the terminal shows.
 
-Names, and that each screen in an outline is listed, are checked at run time, on each load and edit. The runtime doesn't limit which files the program may write, since a rescue file can be in any folder. That it writes only the plan, a rescue file beside it and the export rests on the claims and tests above.
+Names, and that each screen in an outline is listed, are checked at run time, on each load and edit. The runtime lets the program write only the plan, the export, and names in the working folder that have .unsaved in them, as package.stet says.
 
 Moving a line takes under 0.1 s in a typical outline of 1,000 screens with 200 travelers. The check of the rules is exact, and no key works while it runs. It can take over half a second if hundreds of checks turn away the same traits that the branches ask about, and about 3 s if 500 screens need a fact that's collected under each of 100 traits. An outline that's contrived to tangle dozens of traits can make it far slower.
 

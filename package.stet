@@ -2,7 +2,6 @@ stet 55 sha384:26ddffcae810c9e652173bd82c143449b901fbec22662ef3d37be99e9c436ea6b
 
 // All that this program may access. If its code needs more, stet check says what to add.
 limits src/main.stet
-  // A rescue file goes beside the plan, which may be in any folder, and no narrower entry can say
-  // that. The claims in src/main.stet say which functions may write.
-  may edit anything
+  // The plan, the export, and rescue files in the working folder.
+  may edit $1, $--export, flow.md, *.unsaved*
   may run nothing

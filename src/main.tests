@@ -180,7 +180,7 @@ test "whatever stops the save and however it ends, the edits are in a file that'
   if obstacle == :slow_colleague and way is :q | :control_c | :closed_input { return }
 
   scenarios.run(main, autostart: false, () => {
-    names = ["team/p.json.unsaved", "team/p.json.unsaved2", "team/p.json.unsaved3"]
+    names = ["p.json.unsaved", "p.json.unsaved2", "p.json.unsaved3"]
     write_file("team/p.json", Plan.sample().to_json())
     for name in names[..taken] { write_file(name, "someone's work") }
     process = launch("team/p.json")
@@ -198,7 +198,8 @@ test "whatever stops the save and however it ends, the edits are in a file that'
     expect plan_in(names[taken]) == after_keys("J").plan.value
     expect names[..taken].all(name => read_file(name) == "someone's work")
     said = process.terminal_output() + process.stderr()
-    expect said.contains(names[taken]) and not said.contains(`"screens"`)
+    expect said.contains("it's in {names[taken]}") and not said.contains(`"screens"`)
+    expect names.all(name => read_file("team/{name}") is none)
   })
 }
 

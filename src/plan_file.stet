@@ -65,22 +65,23 @@ pub fn PlanFile.allow_overwrite(edit self, path: Path) {
   @seen = file_changes.snapshot(path)
 }
 
-// Writes a plan that can't be saved to a new file beside its own, and returns that file's name.
+// Writes a plan that can't be saved to a new file in the working folder, and returns its name.
 pub fn rescue(path: Path, version: Plan) -> Text fails io.Error {
   // It writes this version, and only by a call that never replaces a file.
   claim never uses files except [io.save_new]
   claim before io.save_new(_, written, _) { written == version.to_json().bytes }
   claim if succeeds { io.save_new returned _ }
 
+  name = path.name() else fail io.error(path, :invalid)
   contents = version.to_json()
   var taken = 0
   loop {
     ending: Text = if taken == 0 { "unsaved" } else { "unsaved{taken + 1}" }
-    io.save_new("{path}.{ending}", contents) catch io.Error { reason: :exists, .. } {
+    io.save_new("./{name}.{ending}", contents) catch io.Error { reason: :exists, .. } {
       taken += 1
       continue
     }
 
-    return "{path.display()}.{ending}"
+    return "{name}.{ending}"
   }
 }

@@ -18,6 +18,16 @@ def wait_for(terminal, text):
             os.write(terminal, REDRAW)  # A frame sends only what changed, which may split the text.
 
 
+def read_to_end(terminal):
+    output = b""
+    try:
+        while chunk := os.read(terminal, 1 << 16):
+            output += chunk
+    except OSError:
+        pass
+    return output
+
+
 def launch(arguments):
     child, terminal = pty.fork()
     if child == 0:
@@ -34,11 +44,7 @@ def play(arguments, moves):
         wait_for(terminal, text)
 
     os.write(terminal, b"q")
-    try:  # It can't end while the terminal's buffer is full.
-        while os.read(terminal, 1 << 16):
-            pass
-    except OSError:
-        pass
+    read_to_end(terminal)  # It can't end while the terminal's buffer is full.
     assert os.waitpid(child, 0)[1] == 0, "it didn't end cleanly"
 
 
@@ -108,5 +114,30 @@ wait_for(terminal, "Not saved")
 os.close(terminal)
 assert os.waitstatus_to_exitcode(os.waitpid(child, 0)[1]) == -signal.SIGHUP
 assert open("../large.json").read() == "{}"
-assert len(json.load(open("../large.json.unsaved"))["arrangements"][0]["steps"]) == 999
-play(["../large.json.unsaved"], [("", "Large ✓ valid")])
+assert len(json.load(open("large.json.unsaved"))["arrangements"][0]["steps"]) == 999
+play(["large.json.unsaved"], [("", "Large ✓ valid")])
+
+# The runtime's limits let a plan of any name be rescued to the working folder, past taken names.
+os.mkdir("../team")
+for name in ["p.json", ".p.json", "p.json.unsaved", "a plan*", "größe.json"]:
+    play([f"../team/{name}", "--sample"], [("", "Average")])
+    team = sorted(os.listdir("../team"))
+    for rescued in [f"{name}.unsaved", f"{name}.unsaved5"]:
+        child, terminal = launch([f"../team/{name}"])
+        wait_for(terminal, "Average")
+        with open(f"../team/{name}", "a") as file:
+            file.write("\n")
+        os.write(terminal, b"d")
+        wait_for(terminal, "Not saved")
+        os.write(terminal, b"q")
+        said = read_to_end(terminal)
+        assert os.waitstatus_to_exitcode(os.waitpid(child, 0)[1]) == 1
+        assert rescued.encode() in said and f"team/{rescued}".encode() not in said, said
+        assert len(json.load(open(rescued))["arrangements"][0]["steps"]) == 10
+        assert sorted(os.listdir("../team")) == team
+        if rescued.endswith("unsaved"):
+            os.mkdir(f"{rescued}2")
+            os.symlink("../team/missing", f"{rescued}3")
+            os.symlink("../plan.json", f"{rescued}4")
+    for ending in ["", "3", "4", "5"]:
+        os.remove(f"{name}.unsaved{ending}")
