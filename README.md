@@ -18,6 +18,7 @@ A full-screen terminal program for putting an airport kiosk's check-in screens i
 | ↑ ↓, [ ] | Selects a row, or another arrangement |
 | a e d | Adds, edits or deletes a row. In the outline b adds a branch, and in Compare c copies an arrangement |
 | K J, > < | Moves a line of the outline up or down, into the branch above, or out of its own |
+| p | Pins or unpins a screen's line in the outline |
 | t, n | Follows the next traveler through the outline, or goes to the next line that breaks a rule |
 | u U | Undoes or redoes |
 | x | Exports the flow and its results as Markdown, to flow.md or the file given by `--export OUT` |
@@ -27,7 +28,7 @@ A line is marked ✗ if some route reaches it without a fact that it needs, or i
 
 A line, a screen or a traveler is marked ! if it names a trait that's probably mistyped: one that no traveler has, or that no check or branch uses. Selecting it says which, and the top line counts these warnings. A ✗ takes the mark's place. A warning isn't a problem, so n skips it, and it makes no difference to the export. NOTES.md has the finer rules.
 
-The plan is a JSON file, in the form of src/sample.json. If it's still unsaved when the program ends, by q, a signal or a closed terminal, it's *rescued* to a new file in the working folder, named after its own: plan.json.unsaved, or if that's taken, plan.json.unsaved2 and so on. The program says which, and you can open that file like any plan. The plan is printed only if that fails too.
+The plan is a JSON file, in the form of src/sample.json, where a pinned line has `"pinned"` in place of `"screen"`. If it's still unsaved when the program ends, by q, a signal or a closed terminal, it's *rescued* to a new file in the working folder, named after its own: plan.json.unsaved, or if that's taken, plan.json.unsaved2 and so on. The program says which, and you can open that file like any plan. The plan is printed only if that fails too.
 
 ## What's proved
 These hold for any outline and any mix of traits, and not only for the sample travelers. They're about calls that finish, and don't rule out a panic.

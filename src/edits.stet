@@ -59,6 +59,15 @@ table why_stuck(direction: Direction) -> Str {
   :outward => "That isn't under a branch."
 }
 
+pub fn toggle_pin(edit state: App) {
+  line = state.line() else return
+  if line.entry is :branch(_) { fail Refusal { reason: "Only a screen can be pinned." } }
+  change_outline(edit state, (edit steps) => {
+    outline.toggle_pin(edit steps, line.place)
+    line.place
+  })
+}
+
 pub fn remove_line(edit state: App) {
   line = state.line() else return
   change_outline(edit state, (edit steps) => {

@@ -1,5 +1,5 @@
 import ./driver { after_keys, clear_field, down, escape, picture }
-import ./fixtures { if_has, step }
+import ./fixtures { if_has, pinned, step }
 import ./kiosk { Screen, Traveler }
 import ./plan { Plan }
 
@@ -142,4 +142,25 @@ test "a bag's mass isn't taken for its measurements" {
   state = after_keys("aWeigh\r\t5\t\tMasse\raPay\r\t5\tMaße\r", Plan {})
   expect state.plan.screens.size == 1
   expect picture(state).contains(`The fact "maße" is too like "masse".`)
+}
+
+test "p pins and unpins a screen's line, and not a branch" {
+  expect picture(after_keys("p")).contains("Find booking · pinned 0:15")
+  expect after_keys(each("pp", "pu")).plan.value == Plan.sample()
+  expect after_keys("p", Plan {}).past.is_empty()
+
+  on_branch = after_keys(down.repeat(6) + "p")
+  expect picture(on_branch).contains("Only a screen can be pinned.") and on_branch.past.is_empty()
+}
+
+test "a pin stays with its own line through a move, a rename and a copy" {
+  state = after_keys("aHello\r\t5\rbbags\rahello\r<pKe!\r4c\r", Plan {})
+  expect state.plan.arrangements.size == 2
+  for arrangement in state.plan.arrangements {
+    expect arrangement.steps == [step("Hello!"), pinned("Hello!"), if_has("bags", [])]
+  }
+}
+
+test "a pin shows on a long line in a terminal of 80 columns" {
+  expect picture(after_keys(down.repeat(15) + "p")).contains("Print boarding pass… · pinned 0:08")
 }

@@ -139,7 +139,8 @@ test "the flow that a reader finds in the document is the outline, and keeps bot
   var screens = List<Screen>(), at = 0
   steps = read_steps(lines, edit at, "", edit screens)
   expect at == lines.size
-  expect Kiosk { screens, steps } == built
+  expect Kiosk { screens, steps } == Kiosk { ..built, steps: model.without_pins(built.steps) }
+  expect document(whole, Arrangement { name: "A", steps }) == text
   expect model.faults(Kiosk { screens, steps }).is_empty()
 }
 

@@ -3,7 +3,7 @@ import ./kiosk { Condition, Screen, meets_all }
 import ./outline { Row, Step, branch_rows, rows }
 
 // A screen at one place in an outline. `conditions` are those of the branches that it's under.
-pub data Stop { screen: Screen, conditions: List<Condition> }
+pub data Stop { screen: Screen, conditions: List<Condition>, is_pinned: Bool = false }
 
 // The screens that a traveler with these traits is shown, in order, if no check turns them away.
 // This says what an outline means. The claims about time and the rules are about the part of it
@@ -14,7 +14,8 @@ pub spec fn route(screens: [Screen], steps: [Step], traits: [Text]) -> [Screen] 
 
 pub spec fn step_route(screens: [Screen], step: Step, traits: [Text]) -> [Screen] {
   match step {
-    :screen(name) => if screens.find_where(screen => screen.name == name) is some(at) {
+    :screen(name) | :pinned(name) => if screens.find_where(screen => screen.name == name)
+        is some(at) {
       [screens[at]]
     } else {
       []
@@ -42,12 +43,14 @@ pub spec fn named(screens: [Screen], name: Text) -> Screen? {
 
 pub spec fn screen_rows(rows: [Row]) -> [Row] { rows.filter(row => row.entry is :screen(_)) }
 
-// Each stop has its row's screen, and is under its row's branches as well as the `outer` ones.
+// Each stop has its row's screen and pin, and is under its row's branches as well as the `outer`
+// ones.
 pub spec fn stand_for(stops: [Stop], screens: [Screen], rows: [Row], outer: [Condition]) -> Bool {
   stops.size == rows.size and every at, stop in stops {
     stop.conditions == outer + rows[at].under
       and rows[at].entry is :screen(name)
       and named(screens, name) == stop.screen
+      and stop.is_pinned == rows[at].is_pinned
   }
 }
 
@@ -77,10 +80,10 @@ fn stops_under(screens: [Screen], steps: [Step], conditions: [Condition]) -> Lis
     }
 
     match step {
-      :screen(name) => {
+      :screen(name) | :pinned(name) => {
         found = screens.find_where(screen => screen.name == name)
           else panic("a plan lists the screens that it uses")
-        stops.push(Stop { screen: screens[found], conditions })
+        stops.push(Stop { screen: screens[found], conditions, is_pinned: step is :pinned(_) })
       }
       :branch(branch) => {
         inside = stops_under(screens, branch.steps, conditions + [branch.when])
@@ -108,12 +111,12 @@ proof fn stand_for_branch(
 
 proof fn nesting_keeps_screens(when: Condition, inside: [Row]) {
   claim screen_rows(branch_rows(when, inside))
-    == screen_rows(inside).map(row => Row { under: [when] + row.under, entry: row.entry })
+    == screen_rows(inside).map(row => Row { ..row, under: [when] + row.under })
 
   last = inside.last() else return
   earlier = inside[..inside.size - 1]
   nesting_keeps_screens(when, earlier)
   prove branch_rows(when, inside)
-    == branch_rows(when, earlier) + [Row { under: [when] + last.under, entry: last.entry }]
+    == branch_rows(when, earlier) + [Row { ..last, under: [when] + last.under }]
   prove screen_rows(inside) == screen_rows(earlier) + screen_rows([last])
 }

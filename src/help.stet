@@ -17,6 +17,7 @@ const keys: [(Str, Str)] = [
   ("b", "add a branch to the outline"),
   ("K J", "move a line up or down (or Shift and an arrow)"),
   ("> <", "move it into the branch above, or out of its own"),
+  ("p", "pin a screen, so that suggestions keep it in place"),
   ("t T", "follow the next or previous traveler"),
   ("n", "go to the next line that breaks a rule"),
   ("", ""),

@@ -6,7 +6,7 @@ import extra/tui
 import server/scenarios {
   HostProcess, becomes_true, main_host, read_file, run_command, start_command, write_file,
 }
-import ./driver { after_keys }
+import ./driver { after_keys, down }
 
 const leave_full_screen = "\x1b[?1049l"
 
@@ -43,6 +43,21 @@ test "a change is saved by itself, and is there the next time" with scenarios {
     press(second, "", "following Ann")
     second.type_text("q")
     expect second.wait_for_exit(1s) == 0
+  })
+}
+
+test "a pin is there the next time, and isn't in the export" with scenarios {
+  scenarios.run(main, autostart: false, () => {
+    first = launch("plan.json --sample --export before.md")
+    press(first, "x", "Exported to before.md")
+    press(first, down + down + "p", "Contact details · pinned")
+    first.type_text("q")
+    expect first.wait_for_exit(1s) == 0
+
+    second = launch("plan.json")
+    press(second, "", "Contact details · pinned")
+    press(second, "x", "Exported to flow.md")
+    expect read_file("flow.md") == read_file("before.md")
   })
 }
 

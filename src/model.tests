@@ -21,7 +21,7 @@ pub data ScreenSketch {
   prints: Bool,
 }
 
-pub type Stroke = add(ScreenSketch) | reuse(u8) | open(Feature, Bool) | close
+pub type Stroke = add(ScreenSketch) | reuse(u8) | open(Feature, Bool) | close | pin
 pub data TravelerSketch { weight: u32, mix: Mix }
 pub type Mix = Int where 0 <= it < 8
 
@@ -56,6 +56,7 @@ fn build_steps(
         steps: build_steps(strokes, edit at, edit screens, is_top: false),
       }))
       :close => if not is_top { break }
+      :pin => if steps.last() is some(:screen(name)) { steps[steps.size - 1] = :pinned(name) }
     }
   }
 
@@ -100,13 +101,21 @@ pub fn plan_of(built: Kiosk, people: [Traveler]) -> Plan {
 }
 
 // A line of an outline, with the conditions of the branches that it's under.
-pub data Row { under: List<Condition>, entry: Entry }
+pub data Row { under: List<Condition>, entry: Entry, is_pinned: Bool = false }
 
 pub fn rows(steps: [Step], under: [Condition] = []) -> List<Row> {
   steps.flat_map(step => match step {
     :screen(name) => [Row { under, entry: :screen(name) }]
+    :pinned(name) => [Row { under, entry: :screen(name), is_pinned: true }]
     :branch(branch) =>
       [Row { under, entry: :branch(branch.when) }] + rows(branch.steps, under + [branch.when])
+  })
+}
+
+pub fn without_pins(steps: [Step]) -> List<Step> {
+  steps.map(step => match step {
+    :screen(name) | :pinned(name) => Step.screen(name)
+    :branch(branch) => Step.branch(Branch { ..branch, steps: without_pins(branch.steps) })
   })
 }
 

@@ -2,8 +2,8 @@
 import json { Json }
 import ./kiosk { Condition }
 
-// A screen is given by its name.
-pub type Step = screen(Text) | branch(Branch)
+// A screen is given by its name. A pinned one differs only in that a suggestion keeps it in place.
+pub type Step = screen(Text) | pinned(Text) | branch(Branch)
 
 // Only travelers who meet the condition see the steps. Everyone carries on after them.
 pub data Branch { when: Condition, steps: List<Step> = [] }
@@ -13,7 +13,7 @@ pub Step is Json
 // Where a step is: its position at each level of the outline, from the top.
 pub type Place = List<Size>
 
-// A step without the steps that are nested under it.
+// A step without its pin, or the steps that are nested under it.
 pub type Entry = screen(Text) | branch(Condition)
 
 pub data Line { place: Place, entry: Entry }
@@ -21,7 +21,7 @@ pub data Line { place: Place, entry: Entry }
 pub fn Line.depth(self) -> Int { @place.size - 1 }
 
 // A line as the claims see it, with the conditions of the branches that it's under.
-pub spec data Row { under: [Condition], entry: Entry }
+pub spec data Row { under: [Condition], entry: Entry, is_pinned: Bool = false }
 
 // What an outline says, from top to bottom.
 pub spec fn rows(steps: [Step]) -> [Row] { steps.flat_map(step => step_rows(step)) }
@@ -29,13 +29,14 @@ pub spec fn rows(steps: [Step]) -> [Row] { steps.flat_map(step => step_rows(step
 pub spec fn step_rows(step: Step) -> [Row] {
   match step {
     :screen(name) => [Row { under: [], entry: :screen(name) }]
+    :pinned(name) => [Row { under: [], entry: :screen(name), is_pinned: true }]
     :branch(branch) => branch_rows(branch.when, rows(branch.steps))
   }
 }
 
 pub spec fn branch_rows(when: Condition, inside: [Row]) -> [Row] {
   [Row { under: [], entry: :branch(when) }]
-    + inside.map(row => Row { under: [when] + row.under, entry: row.entry })
+    + inside.map(row => Row { ..row, under: [when] + row.under })
 }
 
 // The same, leaving out the step at a place and all that's under it.
@@ -85,7 +86,7 @@ fn add_lines(steps: [Step], parent: Place, edit found: List<Line>) {
 
     place = parent + [at]
     match step {
-      :screen(name) => found.push(Line { place, entry: :screen(name) })
+      :screen(name) | :pinned(name) => found.push(Line { place, entry: :screen(name) })
       :branch(branch) => {
         found.push(Line { place, entry: :branch(branch.when) })
         add_lines(branch.steps, place, edit found)
@@ -162,10 +163,19 @@ pub fn set_condition(edit steps: List<Step>, place: [Size], condition: Condition
   branch.when = condition
 }
 
+pub fn toggle_pin(edit steps: List<Step>, place: [Size]) {
+  [at] = place else return toggle_pin(edit nested(edit steps, place[0]), place[1..])
+  steps[at] = match steps[at] {
+    :screen(name) => :pinned(name)
+    :pinned(name) => :screen(name)
+    :branch(_) => panic("only a screen has a pin")
+  }
+}
+
 pub fn rename_screen(edit steps: List<Step>, old_name: Str, new_name: Str) {
   for edit step in steps {
     match edit step {
-      :screen(name) => if name == old_name { name = new_name }
+      :screen(name) | :pinned(name) => if name == old_name { name = new_name }
       :branch(branch) => rename_screen(edit branch.steps, old_name, new_name)
     }
   }

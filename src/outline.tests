@@ -14,7 +14,7 @@ test "lines are listed from top to bottom, with their places" {
 fn sketch(steps: [Step]) -> Text {
   steps
     .map(each_step => match each_step {
-      :screen(name) => "{name}"
+      :screen(name) | :pinned(name) => "{name}"
       :branch(branch) => "{branch.when.subject()}({sketch(branch.steps)})"
     })
     .join(" ")
@@ -61,10 +61,11 @@ test "steps are added, removed and changed in place" {
 }
 
 // The model of an outline is the page that the user sees: a list of indented lines.
-data Indented { depth: Int, entry: Entry }
+data Indented { depth: Int, entry: Entry, is_pinned: Bool = false }
 
 fn page_of(steps: [Step]) -> List<Indented> {
-  model.rows(steps).map(row => Indented { depth: row.under.size, entry: row.entry })
+  model.rows(steps)
+    .map(row => Indented { depth: row.under.size, entry: row.entry, is_pinned: row.is_pinned })
 }
 
 // The row after a line and all that's under it.
@@ -128,7 +129,7 @@ test "every line of a nested outline moves every way, and disturbs no other" {
   check_move(edit steps, each(0..13), each(Direction.all))
 }
 
-type Change = add(u8) | delete(u8) | turn_round(u8) | rename(u8)
+type Change = add(u8) | delete(u8) | turn_round(u8) | rename(u8) | pin(u8)
 
 test "adding, deleting or changing a line disturbs no other" (
   strokes: List<Stroke>,
@@ -138,7 +139,8 @@ test "adding, deleting or changing a line disturbs no other" (
   for count, change in changes {
     if page.is_empty() { return }
     row = match change {
-      :add(choice) | :delete(choice) | :turn_round(choice) | :rename(choice) => choice % page.size
+      :add(choice) | :delete(choice) | :turn_round(choice) | :rename(choice) | :pin(choice) =>
+        choice % page.size
     }
 
     line = lines(steps)[row]
@@ -156,6 +158,10 @@ test "adding, deleting or changing a line disturbs no other" (
       :turn_round(_) => if line.entry is :branch(condition) {
         set_condition(edit steps, line.place, condition.opposite())
         page[row].entry = :branch(condition.opposite())
+      }
+      :pin(_) => if line.entry is :screen(_) {
+        toggle_pin(edit steps, line.place)
+        page[row].is_pinned = not page[row].is_pinned
       }
       :rename(_) => if line.entry is :screen(old_name) {
         rename_screen(edit steps, old_name, name)

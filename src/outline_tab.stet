@@ -45,6 +45,7 @@ fn handle_keys(edit app: App) {
   if ui.is_pressed(:char('b')) { app.form = :branch(BranchForm { is_new: true }) }
   if widgets.is_edit_pressed() { edits.edit_line(edit app) }
   if ui.is_pressed(:char('d')) { edits.remove_line(edit app) }
+  if ui.is_pressed(:char('p')) { edits.toggle_pin(edit app) }
   if ui.is_pressed(:char('n')) { edits.select_next_problem(edit app) }
   if ui.is_pressed(:char('t')) { app.cycle_traveler(1) }
   if ui.is_pressed(:char('T')) { app.cycle_traveler(-1) }
@@ -119,9 +120,20 @@ fn line_name(app: App, current: Study, row: Size, style: Style) {
     if current.stops[at].screen.prints {
       runs.push(Run { text: " · print", style: Style { color: :magenta } })
     }
+
+    if current.stops[at].is_pinned { return pinned_name(runs) }
   }
 
   ui.styled_text(runs, wraps: false)
+}
+
+// Nothing else shows the pin, so it's the rest that's cut when there isn't room.
+fn pinned_name(runs: [Run]) {
+  pin = " · pinned"
+  ui.with_size(height: :fixed(1), (columns, _) => ui.row(() => {
+    ui.styled_text(runs, wraps: false, width: :at_most(max(columns - pin.char_count(), 0)))
+    ui.label(pin)
+  }))
 }
 
 // Shows the page of travelers that has the one who's being followed.

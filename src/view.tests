@@ -102,6 +102,7 @@ fn check_outline(built: Kiosk, people: [Traveler], followed: Size) {
         expected.add(name)
         if screen.turns_away.size > 0 { expected.add(" · check") }
         if screen.prints { expected.add(" · print") }
+        if line.is_pinned { expected.add(" · pinned") }
         expected.add(
           " {words.clock(screen.seconds)} {words.share(seen, model.totals(built, people).weight)}"
         )
@@ -176,6 +177,7 @@ const key_groups: [Str] = [
   "d",
   "e",
   "n",
+  "p",
   "t",
   "T",
   "u",
