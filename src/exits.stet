@@ -68,7 +68,7 @@ pub fn find(stops: [Stop]) -> List<Exit> {
 }
 
 // The traits of the plainest traveler who meets these conditions.
-fn fewest_traits(who: [Condition]) -> List<Text> {
+pub fn fewest_traits(who: [Condition]) -> List<Text> {
   claim if is_possible(who) { meets_all(who, result) }
 
   who.filter(condition => condition is :has(_)).map(condition => match condition {

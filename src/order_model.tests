@@ -1,0 +1,91 @@
+// Kiosks whose order matters, and a model of reordering that tries every order.
+import random
+import ./kiosk { Condition, Screen, Traveler }
+import ./model { Fact, Feature, Kiosk, Row }
+import ./outline { Branch, Step }
+
+// `one_in` is how rare each is, as in one line in 3.
+fn some_of(edit rng: random.Rng, names: [Text], one_in: Int) -> List<Text> {
+  names.filter(_ => rng.below(one_in) == 0)
+}
+
+// Few kiosks from `model.build` have many valid orders that differ in time, or that tie.
+pub fn scrambled(seed: u32, line_count: Size, has_pins: Bool = false) -> Kiosk {
+  var rng = random.new(seed), screens = List<Screen>(), lines = List<Row>()
+  facts = Fact.all.map(fact => "{fact.name}")
+  features = Feature.all.map(feature => "{feature.name}")
+  longest = [2, 30][rng.below(2)]
+  for _ in 0..line_count {
+    is_new = screens.is_empty() or rng.below(8) > 0
+    if is_new {
+      screens.push(Screen {
+        name: "S{screens.size}",
+        seconds: u32(rng.below(longest + 1)),
+        needs: some_of(edit rng, facts, 7),
+        collects: some_of(edit rng, facts, 3),
+        turns_away: some_of(edit rng, features, 6),
+        prints: rng.below(6) == 0,
+      })
+    }
+
+    var under = List<Condition>()
+    while rng.below(3) == 0 {
+      name = features[rng.below(features.size)]
+      under.push(if rng.below(2) == 0 { :has(name) } else { :lacks(name) })
+    }
+
+    screen = screens[if is_new { screens.size - 1 } else { rng.below(screens.size) }]
+    lines.push(Row {
+      under,
+      entry: :screen(screen.name),
+      is_pinned: has_pins and rng.below(6) == 0,
+    })
+  }
+
+  Kiosk { screens, steps: lines.map(line => alone(line)) }
+}
+
+// Some mixes of traits have no traveler, and now and then nobody has any weight.
+pub fn crowd(seed: u32) -> List<Traveler> {
+  var rng = random.new(seed + u64(1))
+  heaviest = [0, 1, 9, 9, 4_294_967_295][rng.below(5)]
+  List.filled_by(1 + rng.below(6), at => Traveler {
+    name: "T{at}",
+    weight: u32(rng.below(heaviest + 1)),
+    traits: model.traits_of(rng.below(8)),
+  })
+}
+
+pub fn screen_lines(steps: [Step]) -> List<Row> {
+  model.rows(steps).filter(row => row.entry is :screen(_))
+}
+
+// A line under branches of its own.
+fn alone(line: Row) -> Step {
+  :screen(name) = line.entry else panic("it's a screen's line")
+  var step: Step = if line.is_pinned { :pinned(name) } else { :screen(name) }
+  for when in reverse line.under { step = :branch(Branch { when, steps: [step] }) }
+  step
+}
+
+pub fn reordered(built: Kiosk, order: [Size]) -> Kiosk {
+  lines = screen_lines(built.steps)
+  Kiosk { ..built, steps: order.map(at => alone(lines[at])) }
+}
+
+pub fn is_valid(built: Kiosk) -> Bool {
+  range_of(8).all(mix => model.harms(built, model.traits_of(mix)).is_empty())
+}
+
+pub fn range_of(count: Size) -> List<Size> { List.filled_by(count, at => at) }
+
+pub fn all_orders(count: Size) -> List<List<Size>> {
+  if count == 0 { return [[]] }
+  all_orders(count - 1)
+    .flat_map(order => List.filled_by(count, at => order[..at] + [count - 1] + order[at..]))
+}
+
+// Pins play no part in this.
+pub fn valid_orders(built: Kiosk) -> List<List<Size>> {
+  all_orders(screen_lines(built.steps).size).filter(order => is_valid(reordered(built, order)))
+}

@@ -1,0 +1,93 @@
+// Which lines have to come before which, for an order to keep the rules.
+//
+// A line is given by its position among the original's stops. Whether one may come next depends on
+// which lines are placed, and not on their order, and placing more never stands in its way. So if
+// any order is valid, no choice of a line that may come next leads to a dead end.
+import bitset { BitSet }
+import ./exits { Exit, fewest_traits, get_past }
+import ./flow { Stop }
+import ./kiosk { meets_all }
+
+// Returns none if the line may come next. Otherwise some traveler would be harmed, and it returns
+// the lines that would spare them. None of those is placed, and one of them has to come first.
+pub fn obstacle(stops: [Stop], placed: BitSet, line: Size) -> BitSet? {
+  stop = stops[line]
+  if stop.screen.needs.is_empty() and not stop.screen.prints { return none }
+
+  earlier = placed.list()
+  var ways_out = earlier.flat_map(at => exits_at(stops, at))
+  for fact in stop.screen.needs {
+    sources = earlier.filter(at => stops[at].screen.collects.has(fact))
+    who = get_past(ways_out, stops.size, stop.conditions, sources.map(at => stops[at].conditions))
+      else continue
+    traits = fewest_traits(who)
+    return lines_where(stops, other => turns_away(other, traits) or asks(other, traits, fact))
+  }
+
+  if not stop.screen.prints { return none }
+
+  // A screen that both checks and prints checks first.
+  ways_out.append(exits_at(stops, line))
+  for later in reverse 0..stops.size {
+    if later == line or placed.has(later) { continue }
+    for exit in exits_at(stops, later) {
+      who = get_past(ways_out, stops.size, exit.who + stop.conditions, []) else continue
+      traits = fewest_traits(who)
+      return lines_where(stops, other => turns_away(other, traits))
+    }
+  }
+
+  none
+}
+
+fn exits_at(stops: [Stop], at: Size) -> List<Exit> {
+  stops[at].screen.turns_away.map(name => Exit {
+    stop: at,
+    who: stops[at].conditions + [:has(name)],
+  })
+}
+
+pub fn turns_away(stop: Stop, traits: [Text]) -> Bool {
+  stop.screen.turns_away.any(name => traits.has(name)) and meets_all(stop.conditions, traits)
+}
+
+fn asks(stop: Stop, traits: [Text], fact: Text) -> Bool {
+  stop.screen.collects.has(fact) and meets_all(stop.conditions, traits)
+}
+
+pub fn lines_where(stops: [Stop], is_wanted: fn(Stop) -> Bool) -> BitSet {
+  var found = BitSet.new()
+  for line, stop in stops {
+    if is_wanted(stop) { found.add(line) }
+  }
+
+  found
+}
+
+// Lines that are being placed one by one. It remembers each line's last obstacle, so that asking
+// again about a line that has to wait costs little.
+pub type Progress { placed: BitSet, obstacles: Map<Size, BitSet> = Map() }
+
+pub fn Progress.new(take placed: BitSet) -> Progress { Progress { placed } }
+
+pub fn Progress.allows(edit self, stops: [Stop], line: Size) -> Bool {
+  if @obstacles.get(line) is some(helpers) and not helpers.has_any(@placed) { return false }
+  helpers = obstacle(stops, @placed, line) else return true
+  @obstacles[line] = helpers
+  false
+}
+
+pub fn Progress.place(edit self, line: Size) { @placed.add(line) }
+
+// Orders the lines to follow those in `before`, by always taking the first that may come next.
+// Returns none if no order of them keeps the rules.
+pub fn valid_order(stops: [Stop], before: BitSet, lines: [Size]) -> List<Size>? {
+  var progress = Progress.new(before), left = copy lines, order = List<Size>()
+  while not left.is_empty() {
+    next = left.remove(try left.find_where(line => progress.allows(stops, line)))
+    progress.place(next)
+    order.push(next)
+  }
+
+  order
+}
