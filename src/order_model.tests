@@ -89,3 +89,25 @@ pub fn all_orders(count: Size) -> List<List<Size>> {
 pub fn valid_orders(built: Kiosk) -> List<List<Size>> {
   all_orders(screen_lines(built.steps).size).filter(order => is_valid(reordered(built, order)))
 }
+
+pub fn time_of(built: Kiosk, people: [Traveler]) -> i128 { model.totals(built, people).seconds }
+
+// The quickest of these orders. Among equals, it goes by the first place where two differ.
+pub fn best_of(orders: [List<Size>], built: Kiosk, people: [Traveler]) -> List<Size>? {
+  is_check = screen_lines(built.steps)
+    .map(line => not model.traits_named(line.entry, built.screens).is_empty())
+  var best: (i128, List<Size>)? = none
+  for order in orders {
+    time = time_of(reordered(built, order), people)
+    if best is some((least, rival)) {
+      at = range_of(order.size).first_where(at => order[at] != rival[at]) else panic("they differ")
+      (ours, theirs) = (order[at], rival[at])
+      wins_tie = if is_check[ours] == is_check[theirs] { ours < theirs } else { is_check[ours] }
+      if time > least or (time == least and not wins_tie) { continue }
+    }
+
+    best = (time, order)
+  }
+
+  best.map(found => found.1)
+}
