@@ -56,6 +56,10 @@ pub fn crowd(seed: u32) -> List<Traveler> {
   })
 }
 
+pub fn in_a_row(take screens: List<Screen>) -> Kiosk {
+  Kiosk { steps: screens.map(screen => Step.screen(screen.name)), screens }
+}
+
 pub fn screen_lines(steps: [Step]) -> List<Row> {
   model.rows(steps).filter(row => row.entry is :screen(_))
 }

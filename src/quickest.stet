@@ -32,7 +32,7 @@ pub fn leaving_among(leavers: [Leaver], before: BitSet, lines: [Size]) -> List<L
 }
 
 // Between equally quick orders, a check wins, and otherwise the line that was earlier.
-pub fn by_preference(stops: [Stop], lines: [Size]) -> List<Size> {
+fn by_preference(stops: [Stop], lines: [Size]) -> List<Size> {
   lines.sorted_by(line => (not stops[line].screen.is_check(), line))
 }
 

@@ -1,16 +1,11 @@
-import ./fixtures { step }
 import ./flow
 import ./kiosk { Screen }
 import ./model { Kiosk }
-import ./order_model { best_of, crowd, range_of, scrambled, valid_orders }
+import ./order_model { best_of, crowd, in_a_row, range_of, scrambled, valid_orders }
 
 fn quickest_order(built: Kiosk, people: [Traveler]) -> List<Size>? {
   stops = flow.lay_out(built.screens, built.steps)
   order(stops, find_leavers(stops, people), BitSet.new(), range_of(stops.size))
-}
-
-fn in_a_row(take screens: List<Screen>) -> Kiosk {
-  Kiosk { steps: screens.map(screen => step(screen.name)), screens }
 }
 
 type LineCount = Size where it <= 6
