@@ -115,3 +115,30 @@ pub fn best_of(orders: [List<Size>], built: Kiosk, people: [Traveler]) -> List<S
 
   best.map(found => found.1)
 }
+
+// The lines above each pinned line are the same as they were.
+pub fn keeps_pins(order: [Size], built: Kiosk) -> Bool {
+  for at, line in screen_lines(built.steps) {
+    if line.is_pinned and not (order[at] == at and order[..at].sorted() == range_of(at)) {
+      return false
+    }
+  }
+
+  true
+}
+
+// The outline of these lines, in which each opens the branches that the one above doesn't share.
+pub fn page_of(lines: [Row]) -> List<Row> {
+  var page = List<Row>(), open = List<Condition>()
+  for line in lines {
+    while not (open.size <= line.under.size and line.under[..open.size] == open) { _ = open.pop() }
+    for when in line.under[open.size..] {
+      page.push(Row { under: open, entry: :branch(when) })
+      open.push(when)
+    }
+
+    page.push(line)
+  }
+
+  page
+}

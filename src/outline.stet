@@ -146,6 +146,18 @@ pub fn insert(edit steps: List<Step>, place: [Size], take step: Step) {
   insert(edit nested(edit steps, place[0]), place[1..], step)
 }
 
+// Adds a step at the bottom, under these branches. It shares those of the line above, from the
+// outermost inward, as far as they agree.
+pub fn append(edit steps: List<Step>, under: [Condition], take step: Step) {
+  [when, ..] = under else return steps.push(step)
+  if not (steps.last() is some(:branch(above)) and above.when == when) {
+    steps.push(:branch(Branch { when }))
+  }
+
+  last = steps.size - 1
+  append(edit nested(edit steps, last), under[1..], step)
+}
+
 // A branch goes with all that's under it.
 pub fn remove(edit steps: List<Step>, place: [Size]) {
   claim rows(steps) == other_rows(old steps, place)

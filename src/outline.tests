@@ -174,3 +174,20 @@ test "adding, deleting or changing a line disturbs no other" (
     expect page_of(steps) == page
   }
 }
+
+test "a line that's appended shares its neighbor's branches, from the outermost inward" {
+  (bags, pet) = (Condition.has("bags"), Condition.has("pet"))
+  nests: List<List<Condition>> = [
+    [bags, pet],
+    [bags, pet],
+    [bags],
+    [bags, pet],
+    [pet, bags],
+    [pet.opposite()],
+    [],
+    [bags, bags],
+  ]
+  var steps = List<Step>()
+  for at, under in nests { append(edit steps, under, step("{at}")) }
+  expect sketch(steps) == "bags(pet(0 1) 2 pet(3)) pet(bags(4)) pet(5) 6 bags(bags(7))"
+}
