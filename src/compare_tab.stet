@@ -48,6 +48,10 @@ pub fn show(edit app: App) {
     app.form = :arrangement(ArrangementForm { purpose: :rename, name })
   }
 
+  if ui.is_pressed(:char('s')) {
+    edits.suggest_order(edit app) catch refusal { app.refuse(refusal) }
+  }
+
   if ui.is_pressed(:char('d')) {
     edits.remove_arrangement(edit app) catch refusal { app.refuse(refusal) }
   }

@@ -4,6 +4,8 @@ import ./app { App }
 import ./forms { ArrangementForm, BranchForm, Form, Picker, ScreenForm, TravelerForm }
 import ./outline { Branch, Direction, Place, Step }
 import ./plan { Arrangement, Refusal }
+import ./suggestion
+import ./words
 
 // Changes the current outline, and selects the line at the place that `apply` returns.
 fn change_outline(edit state: App, apply: fn(edit List<Step>) -> Place fails Refusal) {
@@ -188,6 +190,30 @@ fn name_arrangement(edit state: App, form: ArrangementForm) {
   })
 
   if form.purpose is not :rename { state.select_arrangement(at + 1) }
+}
+
+// Adds a quicker order of the current arrangement just after it, if there's one to suggest.
+pub fn suggest_order(edit state: App) {
+  original = state.study()
+  is_exhaustive = suggestion.is_exhaustive(original.stops)
+  finding = suggestion.suggest(state.plan.screens, state.plan.travelers, state.arrangement().steps)
+  match finding {
+    :no_valid_order => fail Refusal { reason: words.no_valid_order(original.stops) }
+    :nothing_quicker => state.tell(words.nothing_quicker(is_exhaustive))
+    :found(suggested) => {
+      at = state.cursor.arrangement
+      name = state.plan.unused_arrangement_name("{state.arrangement().name} reordered")
+      state.change((edit draft) => draft.arrangements.insert(at + 1, Arrangement {
+        name,
+        steps: suggested.steps,
+      }))
+
+      state.select_arrangement(at + 1)
+      state.tell(
+        words.suggested(original.report.totals, state.study().report.totals, is_exhaustive)
+      )
+    }
+  }
 }
 
 pub fn remove_arrangement(edit state: App) {

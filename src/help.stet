@@ -10,6 +10,7 @@ const keys: [(Str, Str)] = [
   ("[ ]", "go to the previous or next arrangement"),
   ("a e d", "add, edit or delete a row (Enter edits too)"),
   ("c", "copy an arrangement, in Compare"),
+  ("s", "suggest the quickest order, in Outline or Compare"),
   ("u U", "undo or redo"),
   ("x", "export the arrangement"),
   ("q", "quit (changes are saved as you make them)"),

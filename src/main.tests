@@ -58,6 +58,7 @@ test "a pin is there the next time, and isn't in the export" with scenarios {
     press(second, "", "Contact details · pinned")
     press(second, "x", "Exported to flow.md")
     expect read_file("flow.md") == read_file("before.md")
+    press(second, "s", "Average 137.7 s → 127.8 s.")
   })
 }
 

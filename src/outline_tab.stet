@@ -46,6 +46,7 @@ fn handle_keys(edit app: App) {
   if widgets.is_edit_pressed() { edits.edit_line(edit app) }
   if ui.is_pressed(:char('d')) { edits.remove_line(edit app) }
   if ui.is_pressed(:char('p')) { edits.toggle_pin(edit app) }
+  if ui.is_pressed(:char('s')) { edits.suggest_order(edit app) }
   if ui.is_pressed(:char('n')) { edits.select_next_problem(edit app) }
   if ui.is_pressed(:char('t')) { app.cycle_traveler(1) }
   if ui.is_pressed(:char('T')) { app.cycle_traveler(-1) }

@@ -53,6 +53,18 @@ pub fn Plan.facts(self) -> List<Text> {
   Set.of(@screens.flat_map(screen => screen.collects + screen.needs)).keys()
 }
 
+// The name that's wanted, or if that's taken, the same with 2, 3 and so on after it.
+pub fn Plan.unused_arrangement_name(self, wanted: Str) -> Text {
+  taken = Set.of(@arrangements.map(arrangement => unicode.name_key(arrangement.name)))
+  var name: Text = wanted, number = 1
+  while taken.has(unicode.name_key(name)) {
+    number += 1
+    name = "{wanted} {number}"
+  }
+
+  name
+}
+
 // Fails unless the plan can be saved, every name is usable, and every screen that an arrangement
 // uses is listed.
 pub fn Plan.validate(self) {

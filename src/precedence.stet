@@ -31,7 +31,7 @@ pub fn obstacle(stops: [Stop], placed: BitSet, line: Size) -> BitSet? {
   for later in reverse 0..stops.size {
     if later == line or placed.has(later) { continue }
     for exit in exits_at(stops, later) {
-      who = get_past(ways_out, stops.size, exit.who + stop.conditions, []) else continue
+      who = get_past(ways_out, stops.size, exit.who + copy stop.conditions, []) else continue
       traits = fewest_traits(who)
       return lines_where(stops, other => turns_away(other, traits))
     }

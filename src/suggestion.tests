@@ -1,9 +1,15 @@
-import ./fixtures { pinned, step }
+import ./app { App }
+import ./driver { after_keys, down, picture }
+import ./export
+import ./fixtures { if_has, pinned, step }
 import ./flow
 import ./model { Kiosk, Stroke, TravelerSketch }
 import ./order_model {
-  best_of, crowd, is_valid, keeps_pins, page_of, scrambled, screen_lines, time_of, valid_orders,
+  best_of, crowd, in_a_row, is_valid, keeps_pins, page_of, scrambled, screen_lines, time_of,
+  valid_orders,
 }
+import ./plan { Plan }
+import ./words
 
 // The model tries every order.
 fn check_against_model(built: Kiosk, people: [Traveler]) {
@@ -78,4 +84,146 @@ test "the check refuses an order that loses or repeats a line, or crosses a pin"
   expect is_allowed([1, 0, 2, 3], stops)
   wrong: List<List<Size>> = [[0, 1, 2], [0, 0, 2, 3], [0, 1, 2, 4], [0, 2, 1, 3], [3, 1, 2, 0]]
   for order in wrong { expect not is_allowed(order, stops) }
+}
+
+// Writes an outline as in "A, with bags (B, C (pinned))".
+fn sketch(steps: [Step]) -> Text {
+  steps
+    .map(line => match line {
+      :screen(name) => "{name}"
+      :pinned(name) => "{name} (pinned)"
+      :branch(branch) => "{words.condition(branch.when)} ({sketch(branch.steps)})"
+    })
+    .join(", ")
+}
+
+fn said(state: App) -> Text { state.notice?.text else "" }
+
+fn names(state: App) -> List<Text> { state.plan.arrangements.map(arrangement => arrangement.name) }
+
+test "s adds the quickest order of Today, in Outline or Compare" {
+  state = after_keys(each("s", "4s"))
+  expect names(state) == ["Today", "Today reordered", "Checks first", "Pass first"]
+  expect state.plan.arrangements[0] == Plan.sample().arrangements[0]
+  shown = picture(state)
+  expect shown.contains("Today reordered ✓ valid") and shown.contains("125.2 s, 6.1 s wasted")
+  expect shown.ends_with("\nAverage 137.7 s → 125.2 s. No order is quicker.")
+  expect sketch(state.arrangement().steps)
+    == [
+      "Find booking, Check booking, Confirm flight, with foreign trip (Scan passport, Check visa),",
+      "with bags (Count bags, Dangerous goods), Contact details, Frequent flyer, Choose seat,",
+      "Offer upgrade, with bags (Pay for bags), with foreign trip (Confirm name),",
+      "Print boarding pass, with bags (Print bag tags)",
+    ].join(" ")
+  expect export.document(state.plan, state.arrangement()) is not none
+}
+
+test "a suggestion takes a name that's free, and one u removes just it" {
+  expect names(after_keys("s[s[s"))[..4]
+    == ["Today", "Today reordered 3", "Today reordered 2", "Today reordered"]
+  expect after_keys("s[su").plan == after_keys("s").plan
+  expect after_keys("4aTODAY Reordered\r[s").arrangement().name == "Today reordered 2"
+}
+
+test "s adds nothing if no order is quicker, or none is valid, or in another tab" {
+  (keys, message) = each(
+    ("]s", "No order is quicker."),
+    ("[s", "No order keeps the rules."),
+    ("[4s", "No order keeps the rules."),
+    ("2s3s4asp", ""),
+  )
+  state = after_keys(keys)
+  expect said(state) == message and state.plan.value == Plan.sample()
+  expect state.past.is_empty() and state.is_saved
+  expect said(after_keys("s", Plan {})) == "No order is quicker."
+}
+
+test "s mends a flagged arrangement, unless a pin is in the way" {
+  unnest = "[" + down.repeat(10) + "<"
+  expect after_keys(unnest).study().problems.size == 2
+  state = after_keys(unnest + "s")
+  expect picture(state).contains("Pass first reordered ✓ valid")
+  expect said(state).ends_with("→ 84.4 s. No order is quicker.")
+  expect sketch(state.arrangement().steps)
+    == [
+      "Find booking, Check booking, Confirm flight, with foreign trip (Scan passport, Check visa),",
+      "with bags (Count bags, Dangerous goods), Choose seat, Print boarding pass,",
+      "with bags (Pay for bags, Print bag tags)",
+    ].join(" ")
+
+  blocked = after_keys(unnest + "\x1b[A".repeat(6) + "ps")
+  expect picture(blocked).contains("Print boarding pass… · pinned")
+  expect said(blocked) == "No order keeps the rules and the pins." and names(blocked).size == 3
+}
+
+test "no line crosses Contact details once it's pinned" {
+  state = after_keys(down + down + "ps")
+  expect said(state) == "Average 137.7 s → 127.8 s. No order is quicker."
+  expect sketch(state.arrangement().steps)
+    == [
+      "Find booking, Confirm flight, Contact details (pinned),",
+      "with foreign trip (Scan passport, Check visa), Check booking,",
+      "with bags (Count bags, Dangerous goods), Frequent flyer, Choose seat, Offer upgrade,",
+      "with bags (Pay for bags), with foreign trip (Confirm name), Print boarding pass,",
+      "with bags (Print bag tags)",
+    ].join(" ")
+}
+
+const check_visa = Screen { name: "Check visa", seconds: 10, turns_away: ["no visa"] }
+const check_pet = Screen { name: "Check pet", seconds: 2, turns_away: ["pet"] }
+const print_pass = Screen { name: "Print pass", seconds: 8, prints: true }
+const dog_owner = Traveler { name: "Dog owner", weight: 1, traits: ["pet"] }
+
+test "a quick check comes before one that turns more away, and both before a welcome" {
+  start = model.plan_of(in_a_row([Screen { name: "Welcome", seconds: 4 }, check_visa, check_pet]), [
+    Traveler { name: "Commuter", weight: 6 },
+    Traveler { name: "Visa missing", weight: 3, traits: ["no visa"] },
+    dog_owner,
+  ])
+  (keys, outline, time) = each(
+    ("s", "Check pet, Check visa, Welcome", "13.4"),
+    ("ps", "Welcome (pinned), Check pet, Check visa", "15.0"),
+  )
+  state = after_keys(keys, start)
+  expect sketch(state.arrangement().steps) == outline
+  expect said(state) == "Average 15.4 s → {time} s. No order is quicker."
+}
+
+test "a flagged arrangement is mended though that saves no time, or nobody has any weight" {
+  built = in_a_row([print_pass, Screen { ..check_visa, seconds: 5 }])
+  (weight, message) =
+    each((1, "Average 13.0 s → 13.0 s. No order is quicker."), (0, "No order is quicker."))
+  state = after_keys("s", model.plan_of(built, [Traveler { name: "Ann", weight: u32(weight) }]))
+  expect state.studies.map(studied => studied.problems.size) == [1, 0]
+  expect sketch(state.arrangement().steps) == "Check visa, Print pass" and said(state) == message
+}
+
+fn notices(count: Size) -> List<Screen> {
+  List.filled_by(count, at => Screen { name: "S{at + 1}", seconds: 5 })
+}
+
+test "in 200 lines, a check comes forward with the screen that it needs" {
+  var screens = notices(199) + [Screen { ..check_pet, seconds: 3, needs: ["booking"] }]
+  screens[149].collects = ["booking"]
+  people = [Traveler { name: "Commuter", weight: 9 }, dog_owner]
+  state = after_keys("s", model.plan_of(in_a_row(screens), people))
+  expect sketch(state.arrangement().steps[..4]) == "S150, Check pet, S1, S2"
+  expect said(state) == "Average 998.0 s → 899.0 s. A quicker order may exist."
+}
+
+test "it's sure of up to 16 screen lines, counting pinned ones and not branches" {
+  (count, first, again) = each(
+    (16, "No order is quicker.", "No order is quicker."),
+    (17, "A quicker order may exist.", "No quicker order was found."),
+  )
+  var built = in_a_row(notices(count - 2) + [print_pass, check_pet])
+  built.steps[1] = if_has("bags", [built.steps[1]])
+  start = model.plan_of(built, [])
+  expect said(after_keys("ps", start)) == first and said(after_keys("pss", start)) == again
+}
+
+test "a saving that's too small to show is still suggested" {
+  people = [Traveler { name: "Commuter", weight: 1_000_000 }, dog_owner]
+  state = after_keys("s", model.plan_of(in_a_row(notices(1) + [check_pet]), people))
+  expect said(state) == "Average 7.0 s → 7.0 s. No order is quicker." and names(state).size == 2
 }

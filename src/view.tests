@@ -57,6 +57,9 @@ test "a narrow terminal doesn't cut the averages, or make a count of screens loo
 
 test "? lists the keys" {
   expect picture(after_keys("?")).contains("u U undo or redo")
+  shown = picture(after_keys("?"), (80, 24))
+  expect shown.contains("s suggest the quickest order") and shown.contains("p pin a screen")
+  expect shown.contains("1 2 3 4 go to a tab") and shown.contains("Esc close")
   expect not after_keys("?" + escape).is_help_open
 }
 
@@ -178,6 +181,7 @@ const key_groups: [Str] = [
   "e",
   "n",
   "p",
+  "s",
   "t",
   "T",
   "u",

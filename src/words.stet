@@ -129,3 +129,23 @@ pub fn summary(totals: Totals) -> Text {
   desk = share(totals.sent_to_desk, totals.weight)
   "Average {time}, {wasted} wasted, {repeats} repeated questions. {desk} go to a desk."
 }
+
+pub fn no_valid_order(stops: [Stop]) -> Text {
+  if stops.any(stop => stop.is_pinned) {
+    "No order keeps the rules and the pins."
+  } else {
+    "No order keeps the rules."
+  }
+}
+
+pub fn nothing_quicker(is_exhaustive: Bool) -> Text {
+  if is_exhaustive { "No order is quicker." } else { "No quicker order was found." }
+}
+
+pub fn suggested(before: Totals, after: Totals, is_exhaustive: Bool) -> Text {
+  outlook: Text = if is_exhaustive { "No order is quicker." } else { "A quicker order may exist." }
+  if before.weight == 0 { return outlook }
+  from = average(before.seconds, before.weight, " s")
+  to = average(after.seconds, after.weight, " s")
+  "Average {from} → {to}. {outlook}"
+}
