@@ -109,7 +109,7 @@ proof fn stand_for_branch(
   nesting_keeps_screens(when, inside)
 }
 
-proof fn nesting_keeps_screens(when: Condition, inside: [Row]) {
+pub proof fn nesting_keeps_screens(when: Condition, inside: [Row]) {
   claim screen_rows(branch_rows(when, inside))
     == screen_rows(inside).map(row => Row { ..row, under: [when] + row.under })
 

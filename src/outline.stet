@@ -1,5 +1,6 @@
 // An outline of screens nested under branches.
 import json { Json }
+import ./flow { nesting_keeps_screens, screen_rows }
 import ./kiosk { Condition }
 
 // A screen is given by its name. A pinned one differs only in that a suggestion keeps it in place.
@@ -149,13 +150,21 @@ pub fn insert(edit steps: List<Step>, place: [Size], take step: Step) {
 // Adds a step at the bottom, under these branches. It shares those of the line above, from the
 // outermost inward, as far as they agree.
 pub fn append(edit steps: List<Step>, under: [Condition], take step: Step) {
+  claim screen_rows(rows(steps))
+    == screen_rows(rows(old steps))
+      + screen_rows(step_rows(old step)).map(row => Row { ..row, under: under + row.under })
+
   [when, ..] = under else return steps.push(step)
   if not (steps.last() is some(:branch(above)) and above.when == when) {
     steps.push(:branch(Branch { when }))
   }
 
   last = steps.size - 1
+  spec before = steps
+  prove screen_rows(rows(before)) == screen_rows(rows(old steps))
   append(edit nested(edit steps, last), under[1..], step)
+  proof last_branch_screens(before, when)
+  proof last_branch_screens(steps, when)
 }
 
 // A branch goes with all that's under it.
@@ -260,4 +269,16 @@ proof fn step_and_others_are_all(steps: [Step], place: [Size], entry: Entry) {
 proof fn branch_adds_one(when: Condition, inside: [Row], entry: Entry) {
   claim times_in(branch_rows(when, inside), entry)
     == times_in(inside, entry) + if entry == :branch(when) { 1 } else { 0 }
+}
+
+proof fn last_branch_screens(steps: [Step], when: Condition) {
+  claim if steps.last() is some(:branch(branch)) and branch.when == when {
+    screen_rows(rows(steps))
+      == screen_rows(rows(steps[..steps.size - 1]))
+        + screen_rows(rows(branch.steps)).map(row => Row { ..row, under: [when] + row.under })
+  }
+
+  some(:branch(branch)) = steps.last() else return
+  prove rows(steps) == rows(steps[..steps.size - 1]) + branch_rows(branch.when, rows(branch.steps))
+  nesting_keeps_screens(branch.when, rows(branch.steps))
 }

@@ -1,5 +1,5 @@
 // All that's worked out about one arrangement, so that drawing it computes nothing.
-import ./flow { Stop, named, route, screen_rows, stand_for }
+import ./flow { Stop, named, route, screen_rows, shown, stand_for }
 import ./kiosk { Screen, Traveler }
 import ./outline { Line, Row, Step, lists, rows }
 import ./report { Outcome, Report, adds_up, is_outcome_of }
@@ -42,6 +42,8 @@ pub spec fn weight_reaching(stops: [Stop], at: Int, travelers: [Traveler]) -> In
 
 pub fn Study.new(screens: [Screen], travelers: [Traveler], steps: [Step]) -> Study {
   claim follows(result, screens, rows(steps))
+  claim stand_for(result.stops, screens, screen_rows(rows(steps)), [])
+  claim every traits: List<Text> { shown(result.stops, traits) == route(screens, steps, traits) }
 
   // An arrangement has problems exactly when some route breaks a rule.
   claim result.problems.is_empty()
