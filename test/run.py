@@ -37,15 +37,19 @@ def launch(arguments):
 
 
 def play(arguments, moves):
-    """Types each group of keys and waits for its text to show. Then it quits."""
+    """Types each group of keys and waits for its text to show. Then it quits, and returns the waits."""
     child, terminal = launch(arguments)
+    waits = []
     for keys, text in moves:
+        start = time.monotonic()
         os.write(terminal, keys.encode())
         wait_for(terminal, text)
+        waits.append(time.monotonic() - start)
 
     os.write(terminal, b"q")
     read_to_end(terminal)  # It can't end while the terminal's buffer is full.
     assert os.waitpid(child, 0)[1] == 0, "it didn't end cleanly"
+    return waits
 
 
 def large_plan():
@@ -80,6 +84,23 @@ def checked_plan():
     return {"screens": screens, "arrangements": [{"name": "Checked", "steps": steps}]}
 
 
+def unordered_plan(count):
+    """One screen in four is a check with a traveler of its own, and most need an earlier fact."""
+    screens, steps, travelers = [], [], []
+    for n in range(count):
+        screen = {"name": f"S{n}", "seconds": 1 + n * 7 % 30, "collects": [f"f{n}"]}
+        if n >= 5:
+            screen["needs"] = sorted({f"f{n // 10 * 5}", f"f{n * 37 % (n // 5) * 5}"})
+        if n % 4 == 3:
+            screen["turns_away"] = [f"t{n}"]
+            travelers.append({"name": f"T{n}", "weight": 1 + n * 11 % 17, "traits": [f"t{n}", "bags"]})
+        screens.append(screen)
+        step = {"screen": f"S{n}"}
+        steps.append({"branch": {"when": {"has": "bags"}, "steps": [step]}} if n % 5 == 1 else step)
+
+    return {"screens": screens, "travelers": travelers, "arrangements": [{"name": "Long", "steps": steps}]}
+
+
 play(["plan.json", "--sample"], [
     ("", "Average 137.7 s"),
     ("Jx", "it breaks a rule"),
@@ -93,6 +114,7 @@ with open("large.json", "w") as file:
     json.dump(large_plan(), file)
 play(["large.json", "--export", "large.md"], [
     ("", f"Average {500 * LARGEST}.0 s"),
+    ("s", "No quicker order was found."),
     ("J3", "Weight"),
     ("x", "Exported to large.md"),
 ])
@@ -100,7 +122,15 @@ assert open("large.md").read().count("- **S") == 1000
 
 with open("checked.json", "w") as file:
     json.dump(checked_plan(), file)
-play(["checked.json"], [("", "✓ valid"), ("d", "✗ 2 problems")])
+play(["checked.json"], [("", "✓ valid"), ("d", "✗ 2 problems"), ("s", "✓ valid")])
+assert json.load(open("checked.json"))["arrangements"][1]["name"] == "Checked reordered"
+
+for count, outlook in [(16, "No order is quicker."), (200, "A quicker order may exist.")]:
+    with open("unordered.json", "w") as file:
+        json.dump(unordered_plan(count), file)
+    waits = play(["unordered.json"], [("", "Long ✓ valid"), ("s", outlook)])
+    assert waits[1] < 2, f"a suggestion for {count} screens took {waits[1]:.1f} s"
+    assert json.load(open("unordered.json"))["arrangements"][1]["name"] == "Long reordered"
 
 # The terminal is closed during a conflict, on a plan that's outside the working folder.
 os.mkdir("elsewhere")
