@@ -82,7 +82,6 @@ fn add_lines(steps: [Step], parent: Place, edit found: List<Line>) {
     and lists(found[(old found).size..], rows(steps), parent.size)
 
   for at, step in steps {
-    invariant (old found).is_prefix_of(found)
     invariant lists(found[(old found).size..], rows(steps[..at]), parent.size)
 
     place = parent + [at]
@@ -279,6 +278,5 @@ proof fn last_branch_screens(steps: [Step], when: Condition) {
   }
 
   some(:branch(branch)) = steps.last() else return
-  prove rows(steps) == rows(steps[..steps.size - 1]) + branch_rows(branch.when, rows(branch.steps))
   nesting_keeps_screens(branch.when, rows(branch.steps))
 }
