@@ -33,7 +33,7 @@ There are none.
 - Each fact that a screen collects again is one repeated question. A screen that collects nothing, prints or checks is never waste for a traveler who finishes.
 - Durations (in seconds) and weights are whole numbers from 0 to 4,294,967,295. A traveler of weight 0 is shown, but left out of the averages.
 - Averages are rounded to a tenth, and shares to a percent, but only nobody is 0% and only everybody is 100%.
-- A column grows to hold its figures. If the terminal is short of room, names are cut first.
+- A column grows to hold its figures. If the terminal is short of room, names are cut first, and a line's " · pinned" stays.
 - Facts and traits are in lower case and have no commas. A plan can't have two that are the same in capitals, such as größe and grösse. Two screens, travelers or arrangements can't have names that differ only in case.
 - No name begins or ends with a space, of any kind. A form trims it, and a file that has one is refused, with the spelling to use.
 - Where a screen's duties are listed, a fact or a trait that could be misread, such as one with a semicolon, is put in quotes.

@@ -5,7 +5,7 @@ A full-screen terminal program for putting an airport kiosk's check-in screens i
     stet build
     tmp/main plan.json --sample
 
-`--sample` starts a new file with a small airport. Without it, a new plan is empty. The plan is saved as you change it. To try the sample, press Down until you reach Check booking, then K seven times, and watch the wasted time fall from 18.6 s to 13.7 s.
+`--sample` starts a new file with a small airport. Without it, a new plan is empty. The plan is saved as you change it. To try the sample, press Down until you reach Check booking, then K seven times, and watch the wasted time fall from 18.6 s to 13.7 s. Or press s, and let the program find the quickest order.
 
 ## Using it
 - A **screen** has a duration, the *facts* that it needs and those that it collects. It may print something. It's a *check* if it turns away travelers who have certain traits.
@@ -18,7 +18,8 @@ A full-screen terminal program for putting an airport kiosk's check-in screens i
 | ↑ ↓, [ ] | Selects a row, or another arrangement |
 | a e d | Adds, edits or deletes a row. In the outline b adds a branch, and in Compare c copies an arrangement |
 | K J, > < | Moves a line of the outline up or down, into the branch above, or out of its own |
-| p | Pins or unpins a screen's line in the outline |
+| s | Suggests the quickest order as a new arrangement, in the outline or Compare |
+| p | Pins or unpins a screen's line in the outline, so that suggestions keep it in place |
 | t, n | Follows the next traveler through the outline, or goes to the next line that breaks a rule |
 | u U | Undoes or redoes |
 | x | Exports the flow and its results as Markdown, to flow.md or the file given by `--export OUT` |
@@ -27,6 +28,8 @@ A full-screen terminal program for putting an airport kiosk's check-in screens i
 A line is marked ✗ if some route reaches it without a fact that it needs, or if some route gets its printout and is turned away at a later screen. A route ends at the first check that turns its traveler away. Selecting it says which travelers that happens to. Such an arrangement can't be exported.
 
 A line, a screen or a traveler is marked ! if it names a trait that's probably mistyped: one that no traveler has, or that no check or branch uses. Selecting it says which, and the top line counts these warnings. A ✗ takes the mark's place. A warning isn't a problem, so n skips it, and it makes no difference to the export. NOTES.md has the finer rules.
+
+A **suggestion** has the current arrangement's screen lines in a new order, each under the same branches as before, which are split where that's needed. It keeps both rules, even if the original doesn't. Lines above a **pinned** line stay above it, and those below stay below. With up to 16 screen lines, no valid order has a lower average time. With more, checks are brought forward with the screens that they need, but a quicker order may exist. Nothing is added if no order is valid, or if the original is valid and nothing quicker is found.
 
 The plan is a JSON file, in the form of src/sample.json, where a pinned line has `"pinned"` in place of `"screen"`. If it's still unsaved when the program ends, by q, a signal or a closed terminal, it's *rescued* to a new file in the working folder, named after its own: plan.json.unsaved, or if that's taken, plan.json.unsaved2 and so on. The program says which, and you can open that file like any plan. The plan is printed only if that fails too.
 
@@ -55,14 +58,22 @@ These hold for any outline and any mix of traits, and not only for the sample tr
 
 These proofs stop at the figures. That each one is drawn in the right row and column is only tested.
 
+**Suggestions**
+- A suggestion has just the original's screen lines, each with its pin and under the same branches. So whoever finished still finishes, having visited the same screens as often, and whoever went to a desk still does.
+- It keeps both rules, and no line crosses a pin.
+- If the original is valid, the suggestion has a lower average time, before rounding. A flagged arrangement is never left as it is on the grounds that nothing is quicker.
+
+The search itself isn't proved. Its order is checked on every call for lost or repeated lines, crossed pins and broken rules, and one that failed would be a panic. That it's the quickest, that one is found whenever there is one, and how it's added to the plan, are only tested.
+
 **Moving and saving**
-- A move loses and duplicates no line. The line arrives with all that's under it, and the others keep their order and their branches. Which line a key moves, and where to, are only tested.
+- A move loses and duplicates no line. The line arrives with all that's under it, and the others keep their order, their branches and their pins. Which line a key moves, and where to, are only tested.
 - An edit, an undo or a redo that changes the plan leaves it due to be saved, and a save that fails leaves it due.
 - Only a save, a rescue and an export write files. A save writes the plan as it is now. It asks to replace only the contents that it last read or wrote, or tried to write, and W reads them afresh. Comparing them is the library's job, and that can miss a write that another kind of program makes at the same instant.
 - If the last save fails, the plan as it is now is rescued, and something is printed in its place only if that fails. A rescue writes nothing but that plan, by a library call that refuses a name that's taken. The file's name, that it opens, and that every way of ending leads to the last save are only tested.
 
 ## What's only tested
-- Against a plain model, on generated plans whose screens need, collect and turn away several things each: where a move lands; adding, deleting and changing lines; the marks and figures in the Outline, Travelers and Compare tabs and in the export's table; and each row's warnings.
+- Against a plain model, on generated plans whose screens need, collect and turn away several things each: where a move lands; adding, deleting, pinning and changing lines; the marks and figures in the Outline, Travelers and Compare tabs and in the export's table; and each row's warnings.
+- Against trying every order, on generated outlines of up to 6 screen lines: a suggestion's order, ties included, its branches, and when there's none. On longer ones: that it's valid, and how near it comes to the best.
 - By reading generated exports back: that a reader finds the same flow, even with markup in the screens' names, and that it keeps both rules. A separate test has facts and traits that look like the export's own wording.
 - On generated plans and keys: that a plan reads back as it was saved, that no key crashes it, and that undo leads back to the start.
 - On generated groups of branches: that traits which have nothing to do with each other don't multiply the time that the check of facts takes.
@@ -73,16 +84,20 @@ Names, and that each screen in an outline is listed, are checked at run time, on
 
 Moving a line takes under 0.1 s in a typical outline of 1,000 screens with 200 travelers. The check of the rules is exact, and no key works while it runs. It can take over half a second if hundreds of checks turn away the same traits that the branches ask about, and about 3 s if 500 screens need a fact that's collected under each of 100 traits. An outline that's contrived to tangle dozens of traits can make it far slower.
 
+A suggestion for 200 screens takes about 0.1 s with 40 checks, and under 1 s if nearly all are checks. For 1,000 screens with 200 checks it takes about 4 s. No key works meanwhile.
+
 ## Where things are
 | In src/ | What it has |
 |-|-|
 | kiosk, outline, plan | Screens and travelers, the outline and its moves, and the whole plan |
 | flow, trip, report | What a route is, one traveler's trip, and waste and averages |
 | rules, exits, search | The two rules of order, where travelers leave for a desk, and the search for a traveler who breaks one |
+| suggestion, precedence | A suggested order and its check, and which lines have to come before which |
+| quickest, good_order | The best order of up to 16 lines, and a good order of more |
 | warnings | The traits that match nothing |
 | study, words, export | All the findings on an arrangement, their wording, and the Markdown |
-| rules_lemmas, export_spec | What only the proofs use: the rules for one screen at a time, and the text of an export's flow |
+| rules_lemmas, export_spec, suggestion_spec | What only the proofs use: the rules for one screen at a time, the text of an export's flow, and what a suggestion has to be |
 | app, edits, forms | The state of the interface, and what the user can do to it |
 | view, the four tabs, dialogs, help, widgets | The terminal and its keys |
 | main, plan_file | Starting, saving, rescuing and writing the export |
-| model.tests | Generated kiosks, and the plain model that the tests compare with |
+| model.tests, order_model.tests | Generated kiosks, and the plain models that the tests compare with |
