@@ -84,7 +84,7 @@ Names, and that each screen in an outline is listed, are checked at run time, on
 
 Moving a line takes under 0.1 s in a typical outline of 1,000 screens with 200 travelers. The check of the rules is exact, and no key works while it runs. It can take over half a second if hundreds of checks turn away the same traits that the branches ask about, and about 3 s if 500 screens need a fact that's collected under each of 100 traits. An outline that's contrived to tangle dozens of traits can make it far slower.
 
-A suggestion for 200 screens takes about 0.1 s with 40 checks, and under 1 s if nearly all are checks. For 1,000 screens with 200 checks it takes about 4 s. No key works meanwhile.
+A suggestion for 200 screens takes under 0.1 s with 40 checks, and under 1 s if nearly all are checks. For 1,000 screens with 200 checks it takes about 3 s. No key works meanwhile.
 
 ## Where things are
 | In src/ | What it has |

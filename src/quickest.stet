@@ -47,15 +47,20 @@ pub fn order(stops: [Stop], leavers: [Leaver], before: BitSet, lines: [Size]) ->
   all = (1 << ranked.size) - 1
   allowed = allowed_after_each_set(stops, before, ranked)
   counted = leaving_among(leavers, before, ranked)
-  audiences = ranked.map(line => audience_after_each_set(counted, ranked, line))
+
+  // Only checks change an audience, and they have the lowest bits.
+  checks = ranked.filter(line => stops[line].screen.is_check())
+  all_checks = (1 << checks.size) - 1
+  audiences = ranked.map(line => audience_after_each_set(counted, checks, line))
 
   var ways: List<Way?> = List.filled(all + 1, none)
   for done in reverse 0..all {
+    if allowed[done] == 0 { continue }
     for bit, line in ranked {
       if not has(allowed[done], bit) { continue }
       then = done | (1 << bit)
       rest: i128 = if then == all { 0 } else { (ways[then] else continue).time }
-      time = rest + i128(audiences[bit][done]) * stops[line].screen.seconds
+      time = rest + i128(audiences[bit][done & all_checks]) * stops[line].screen.seconds
       if ways[done] is some(best) and best.time <= time { continue }
       ways[done] = Way { time, next: bit }
     }
@@ -82,16 +87,14 @@ fn bits_of(chosen: BitSet, ranked: [Size]) -> Int {
   set
 }
 
-// For each set, the other lines that may come next. Looking for an obstacle is slow, so it's only
-// done if no smaller set allows the line, and no obstacle that was found before still stands.
+// For each set that a valid order can start with, the other lines that may come next. Looking for
+// an obstacle is slow, so it's only done if no smaller set allows the line, and no obstacle that
+// was found before still stands.
 fn allowed_after_each_set(stops: [Stop], before: BitSet, ranked: [Size]) -> List<Int> {
-  var allowed = List<Int>(), obstacles = List.filled(ranked.size, List<Int>())
+  var allowed = List.filled(1 << ranked.size, 0), obstacles = List.filled(ranked.size, List<Int>())
   for done in 0..(1 << ranked.size) {
-    var next = 0
-    for bit in 0..ranked.size {
-      if has(done, bit) { next |= allowed[done ^ (1 << bit)] }
-    }
-
+    if done > 0 and allowed[done] == 0 { continue }
+    var next = allowed[done]
     for bit, line in ranked {
       if has(done | next, bit) or obstacles[bit].any(helpers => (helpers & done) == 0) { continue }
       var placed = lines_of(done, ranked)
@@ -103,7 +106,12 @@ fn allowed_after_each_set(stops: [Stop], before: BitSet, ranked: [Size]) -> List
       }
     }
 
-    allowed.push(next & ~done)
+    // The sets that this leads to allow at least the same lines. That includes the one that leads
+    // there, so a set whose entry is still 0 at its turn can't be reached.
+    allowed[done] = next & ~done
+    for bit in 0..ranked.size {
+      if has(allowed[done], bit) { allowed[done | (1 << bit)] |= next }
+    }
   }
 
   allowed
@@ -118,19 +126,19 @@ fn lines_of(set: Int, ranked: [Size]) -> BitSet {
   chosen
 }
 
-// For each set, the weight of the leavers who get past it and would see this line.
-fn audience_after_each_set(leavers: [Leaver], ranked: [Size], line: Size) -> List<Int> {
-  all = (1 << ranked.size) - 1
+// For each set of the checks, the weight of the leavers who get past it and would see this line.
+fn audience_after_each_set(leavers: [Leaver], checks: [Size], line: Size) -> List<Int> {
+  all = (1 << checks.size) - 1
 
   // Each leaver starts in the largest set that they get past, and is then added to its subsets.
   var audience = List.filled(all + 1, 0)
   for leaver in leavers {
     if leaver.sees.has(line) {
-      audience[all ^ bits_of(leaver.leaves_at, ranked)] += leaver.weight
+      audience[all ^ bits_of(leaver.leaves_at, checks)] += leaver.weight
     }
   }
 
-  for bit in 0..ranked.size {
+  for bit in 0..checks.size {
     for set in 0..=all {
       if has(set, bit) { audience[set ^ (1 << bit)] += audience[set] }
     }
