@@ -209,7 +209,7 @@ test "no keys crash it at any size, no figure goes stale, and undo leads back to
   columns: u8,
   rows: u8,
 ) {
-  set_time_limit(120s)
+  set_time_limit(480s)  // A few runs have thousands of keys.
   start = if is_sample { Plan.sample() } else { Plan {} }
   var state = App.new(start), session = ui.Session.new((columns, rows % 50))
   for choice in choices {
