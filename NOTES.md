@@ -1,7 +1,8 @@
 # Notes
 
 ## Open questions
-There are none.
+- Should a printout go to the end of a suggestion even past a pin, or past a screen that relies on a fact that it collects? The ticket says that printouts go at the end, but there that would break rule 14, which it doesn't name. So rule 14 wins, and the printout goes only as far down as it can.
+- When a screen's need holds a printout back, should the printouts above it go on to the end? They'd have to change their order, which the ticket says they keep. So they stay above it.
 
 ## Rules that must always hold
 1. In an exported flow, a screen relies on a fact only if every route to it collects that fact first.
@@ -19,6 +20,7 @@ There are none.
 13. A suggestion changes only the order. With any mix of traits, whoever finished still finishes, having visited the same screens as often, and whoever went to a desk still does.
 14. A suggestion keeps both rules of order, and no line crosses a pin.
 15. A suggestion from a valid arrangement has a lower average time, before rounding.
+16. Printing later costs nobody any time. Each traveler spends exactly as long in a suggestion as before its printouts were moved down, and ends the same way.
 
 ## Other rules
 - A route is what a traveler with any mix of traits really visits, whether or not a sample traveler has that mix. A trait keeps one answer along it. It ends at the first check that turns them away, and that check still needs its facts. A line that no route visits is never flagged.
@@ -40,8 +42,9 @@ There are none.
 - A screen can be used any number of times, and an edit to it shows everywhere. It can't be deleted while an outline uses it, and nor can the last arrangement.
 - A pin belongs to one screen line, and a branch can't have one. It's saved, can be undone, and stays through a move, a rename, a copy and a suggestion. It doesn't restrict moves by hand, and changes no figure, problem or export.
 - A suggestion keeps each screen line under branches with the same conditions, nested in the same order. Neighboring lines share their branches from the outermost inward, as far as those agree, and empty branches are left out.
-- A suggestion is made whenever some order keeps the rules and the pins, unless the original is valid and nothing quicker is found. One from a flagged arrangement may be slower than it.
-- With up to 16 screen lines, pinned ones included, a suggestion is the quickest such order. Among equals, at the first place where two differ, a check beats any other screen, and otherwise the line that was earlier wins. If the travelers have no weight, all orders are equal.
+- A suggestion is made whenever some order keeps the rules and the pins, unless the original is valid and nothing quicker is found, wherever its printouts are. One from a flagged arrangement may be slower than it.
+- With up to 16 screen lines, pinned ones included, a suggestion is the quickest such order. Among equals, at the first place where two differ, a check beats any other screen, and otherwise the line that was earlier wins. If the travelers have no weight, all orders are equal. The printouts are moved down after that choice.
+- A printout is a screen line that prints and isn't a check. In a suggestion of any length, the printouts keep their order among themselves, as do the other lines, and each printout is as far down as that, the pins and the rules allow. So a pinned one stays in place, and one that collects a fact is held back only if some route would otherwise lack it.
 - A suggestion goes just after its original, and becomes current. Its name is the original's with " reordered", or else " reordered 2" and so on. A name that differs only in case counts as taken.
 - Deleting a branch deletes what's under it. Undo goes back to the start of the session.
 - Branches nest up to 127 deep, which is as much as the file can hold.
