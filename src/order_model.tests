@@ -116,6 +116,21 @@ pub fn best_of(orders: [List<Size>], built: Kiosk, people: [Traveler]) -> List<S
   best.map(found => found.1)
 }
 
+// Of the orders that keep `start`'s printouts in their order, and its other lines in theirs, the
+// one that has each printout at least as low as any other does.
+pub fn printing_last(start: [Size], orders: [List<Size>], built: Kiosk) -> List<Size> {
+  printers = built.screens.filter(screen => screen.prints and screen.turns_away.is_empty())
+  is_printout = screen_lines(built.steps)
+    .map(line => printers.any(screen => line.entry == :screen(screen.name)))
+  by_kind = start.sorted_by(line => is_printout[line])
+  alike = orders.filter(order => order.sorted_by(line => is_printout[line]) == by_kind)
+  places = alike.map(order => range_of(order.size).filter(at => is_printout[order[at]]))
+  lowest = places.find_where(
+    ours => places.all(theirs => range_of(ours.size).all(at => ours[at] >= theirs[at]))
+  )
+  alike[lowest else panic("one order is lowest for every printout")]
+}
+
 // The lines above each pinned line are the same as they were.
 pub fn keeps_pins(order: [Size], built: Kiosk) -> Bool {
   for at, line in screen_lines(built.steps) {
