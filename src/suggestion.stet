@@ -7,6 +7,7 @@ import ./flow { Stop, route, screen_rows, shown, stand_for }
 import ./good_order
 import ./kiosk { Screen, Traveler, meets_all }
 import ./outline { Row, Step, rows }
+import ./printouts
 import ./quickest
 import ./rules { keeps_rules }
 import ./study { Study }
@@ -42,7 +43,8 @@ pub fn suggest(screens: [Screen], travelers: [Traveler], steps: [Step]) -> Findi
   claim if result is :nothing_quicker { always_keeps_rules(screens, steps) }
 
   original = Study.new(screens, travelers, steps)
-  order = search(original.stops, travelers) else return :no_valid_order
+  quick = search(original.stops, travelers) else return :no_valid_order
+  order = printouts.move_down(original.stops, quick)
   if not is_allowed(order, original.stops) { panic("the search keeps each line, and the pins") }
 
   nested = nest(order.map(line => original.stops[line]))

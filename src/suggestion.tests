@@ -5,8 +5,8 @@ import ./fixtures { if_has, pinned, step }
 import ./flow
 import ./model { Kiosk, Stroke, TravelerSketch }
 import ./order_model {
-  best_of, crowd, in_a_row, is_valid, keeps_pins, page_of, scrambled, screen_lines, time_of,
-  valid_orders,
+  best_of, crowd, in_a_row, is_valid, keeps_pins, page_of, printing_last, scrambled, screen_lines,
+  time_of, valid_orders,
 }
 import ./plan { Plan }
 import ./words
@@ -28,10 +28,13 @@ fn check_against_model(built: Kiosk, people: [Traveler]) {
 
   lines = screen_lines(built.steps)
   :found(suggested) = finding else panic("there's an order to suggest")
-  expect model.rows(suggested.steps) == page_of(best.map(at => lines[at]))
+  expect model.rows(suggested.steps)
+    == page_of(printing_last(best, orders, built).map(at => lines[at]))
 }
 
-test "the suggestion is the best order that keeps the rules and the pins" (seed: u32) {
+test "the suggestion is the best order that keeps the rules and the pins, printing last" (
+  seed: u32,
+) {
   set_time_limit(120s)
   check_against_model(scrambled(seed, 6, has_pins: true), crowd(seed))
 }
@@ -70,8 +73,14 @@ test "at any length, a suggestion harms nobody and is quicker than a valid origi
   expect model.rows(after.steps) == page_of(suggested.order.map(at => lines[at]))
   expect is_valid(after) and keeps_pins(suggested.order, built)
   expect time_of(after, people) < time_of(built, people) or not is_valid(built)
+
+  quick = search(flow.lay_out(built.screens, built.steps), people) else panic("it found one")
+  printing_early = order_model.reordered(built, quick)
+  expect is_valid(printing_early)
   for mix in 0..8 {
     traits = model.traits_of(mix)
+    (early, late) = (model.journey(printing_early, traits), model.journey(after, traits))
+    expect late.seconds == early.seconds and late.desk == early.desk
     expect (model.journey(after, traits).desk is none)
       == (model.journey(built, traits).desk is none)
     expect visits(after, traits) == visits(built, traits)
@@ -143,13 +152,14 @@ test "s mends a flagged arrangement, unless a pin is in the way" {
   expect after_keys(unnest).study().problems.size == 2
   state = after_keys(unnest + "s")
   expect picture(state).contains("Pass first reordered ✓ valid")
-  expect said(state).ends_with("→ 84.4 s. No order is quicker.")
+  expect said(state) == "Average 88.9 s → 84.4 s. No order is quicker."
   expect sketch(state.arrangement().steps)
     == [
       "Find booking, Check booking, Confirm flight, with foreign trip (Scan passport, Check visa),",
-      "with bags (Count bags, Dangerous goods), Choose seat, Print boarding pass,",
-      "with bags (Pay for bags, Print bag tags)",
+      "with bags (Count bags, Dangerous goods), Choose seat, with bags (Pay for bags),",
+      "Print boarding pass, with bags (Print bag tags)",
     ].join(" ")
+  expect after_keys(unnest + "su").plan == after_keys(unnest).plan
 
   blocked = after_keys(unnest + "\x1b[A".repeat(6) + "ps")
   expect picture(blocked).contains("Print boarding pass… · pinned")
@@ -226,4 +236,103 @@ test "a saving that's too small to show is still suggested" {
   people = [Traveler { name: "Commuter", weight: 1_000_000 }, dog_owner]
   state = after_keys("s", model.plan_of(in_a_row(notices(1) + [check_pet]), people))
   expect said(state) == "Average 7.0 s → 7.0 s. No order is quicker." and names(state).size == 2
+}
+
+fn small_airport(take steps: List<Step>, extras: [Screen] = []) -> Plan {
+  screens = [
+    Screen { name: "Welcome", seconds: 4 },
+    check_pet,
+    print_pass,
+    Screen { name: "Print tags", seconds: 10, prints: true },
+    Screen { name: "Bag directions", seconds: 6 },
+    Screen { name: "Survey", seconds: 9 },
+    Screen { name: "Issue permit", seconds: 5, prints: true, turns_away: ["pet"] },
+  ]
+  model.plan_of(Kiosk { screens: screens[..] + extras, steps }, [
+    Traveler { name: "Commuter", weight: 6 },
+    Traveler { name: "Family", weight: 3, traits: ["bags"] },
+    dog_owner,
+  ])
+}
+
+fn steps_of(screens: [Str]) -> List<Step> { screens.map(name => step(name)) }
+
+test "printouts go last in their own order, and a branch is split for that" {
+  bags = if_has("bags", steps_of(["Print tags", "Bag directions"]))
+  steps = [step("Welcome"), step("Check pet"), bags, step("Print pass"), step("Survey")]
+  state = after_keys("s", small_airport(steps))
+  expect sketch(state.arrangement().steps)
+    == "Check pet, Welcome, with bags (Bag directions), Survey, with bags (Print tags), Print pass"
+  expect said(state) == "Average 26.1 s → 25.7 s. No order is quicker."
+}
+
+test "a mended arrangement prints last, and not just after its check" {
+  start = small_airport(steps_of(["Print pass", "Check pet", "Survey"]))
+  expect after_keys("", start).study().problems.size == 1
+  state = after_keys("s", start)
+  expect sketch(state.arrangement().steps) == "Check pet, Survey, Print pass"
+  expect said(state) == "Average 18.1 s → 17.3 s. No order is quicker."
+}
+
+test "printing earlier is no reason for a suggestion, a flag or a different export" {
+  start = small_airport(steps_of(["Check pet", "Print pass", "Survey"]))
+  state = after_keys("s", start)
+  expect state.plan.value == start and said(state) == "No order is quicker."
+  expect picture(state).contains("A ✓ valid")
+  document = export.document(state.plan, state.arrangement()) else panic("it's valid")
+  expect document.cut_text("**Print pass**").1 is some(below) and below.contains("**Survey**")
+}
+
+test "a check that prints isn't a printout" {
+  steps = steps_of(["Welcome", "Issue permit", "Print pass", "Survey"])
+  state = after_keys("s", small_airport(steps))
+  expect sketch(state.arrangement().steps) == "Issue permit, Welcome, Survey, Print pass"
+  expect said(state) == "Average 24.3 s → 23.9 s. No order is quicker."
+}
+
+test "a long outline prints last too" {
+  more = in_a_row(List.filled_by(18, at => Screen { name: "Notice {at + 1}", seconds: 5 }))
+  steps = steps_of(["Welcome", "Check pet", "Print pass"]) + more.steps
+  state = after_keys("s", small_airport(steps, more.screens))
+  expect state.arrangement().steps
+    == steps_of(["Check pet", "Welcome"]) + more.steps + [step("Print pass")]
+  expect said(state) == "Average 94.2 s → 93.8 s. A quicker order may exist."
+}
+
+test "a printout stops above a pin, and a pinned one stays in place" {
+  name = each("Bag directions", "Print tags")
+  steps = steps_of(["Print pass", "Welcome", "Check pet"])
+    + [pinned(name)]
+    + steps_of(["Print pass", "Survey"])
+  expect sketch(after_keys("s", small_airport(steps)).arrangement().steps)
+    == "Check pet, Welcome, Print pass, {name} (pinned), Survey, Print pass"
+}
+
+const receipts = [
+  Screen { name: "Print receipt", seconds: 3, collects: ["receipt"], prints: true },
+  Screen { name: "Mail receipt", seconds: 7, collects: ["receipt"] },
+  Screen { name: "Claim miles", seconds: 6, needs: ["receipt"] },
+]
+
+test "a printout stops above a screen that relies on it, and the printouts keep their order" {
+  steps = steps_of([
+    "Print pass", "Print receipt", "Print tags", "Welcome", "Claim miles", "Survey", "Check pet",
+  ])
+  expect sketch(after_keys("s", small_airport(steps, receipts)).arrangement().steps)
+    == "Check pet, Welcome, Print pass, Print receipt, Claim miles, Survey, Print tags"
+}
+
+test "a printout goes past a screen that gets the fact elsewhere on every route" {
+  (claiming, rest) = each(
+    (if_has("bags", [step("Claim miles")]), "with bags (Mail receipt, Claim miles), Print receipt"),
+    (step("Claim miles"), "with bags (Mail receipt), Print receipt, Claim miles"),
+  )
+  steps = [
+    step("Print receipt"),
+    if_has("bags", [step("Mail receipt")]),
+    claiming,
+    step("Check pet"),
+  ]
+  expect sketch(after_keys("s", small_airport(steps, receipts)).arrangement().steps)
+    == "Check pet, {rest}"
 }
