@@ -132,6 +132,17 @@ for count, outlook in [(16, "No order is quicker."), (200, "A quicker order may 
     assert waits[1] < 2, f"a suggestion for {count} screens took {waits[1]:.1f} s"
     assert json.load(open("unordered.json"))["arrangements"][1]["name"] == "Long reordered"
 
+# Of 1,000 screens, a quarter are checks. Those that print collect nothing that another needs.
+printing = unordered_plan(1000)
+printouts = [screen for screen in printing["screens"][2::5] if "turns_away" not in screen]
+for screen in printouts:
+    screen["prints"] = True
+with open("printing.json", "w") as file:
+    json.dump(printing, file)
+play(["printing.json"], [("", "problems"), ("s", "Long reordered ✓ valid")])
+suggested = json.load(open("printing.json"))["arrangements"][1]["steps"]
+assert suggested[-len(printouts):] == [{"screen": screen["name"]} for screen in printouts]
+
 # The terminal is closed during a conflict, on a plan that's outside the working folder.
 os.mkdir("elsewhere")
 os.chdir("elsewhere")
