@@ -5,7 +5,7 @@ import bitset { BitSet }
 import ./flow { Stop }
 import ./kiosk { Screen, meets_all }
 import ./precedence { Progress }
-import ./rules { keeps_rules, no_printout_is_wasted }
+import ./rules { keeps_rules }
 import ./trip { rejects, visited }
 
 // Moves the printouts of a valid order below its other lines, keeping the order within each kind.

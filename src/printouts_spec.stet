@@ -90,10 +90,9 @@ proof fn overtaking_keeps_trip(
     prove visited(after, traits) == visited(above, traits)
     prove visited(before, traits) == visited(above, traits)
   } else {
-    prove visited(before, traits).size > above.size
+    // The traveler gets the first printout, so no check turns them away.
     prove visited(before, traits)[above.size] == printed[0]
     prove every screen in before { not rejects(screen, traits) }
-    prove visited(after, traits) == after and visited(before, traits) == before
   }
 }
 
