@@ -31,6 +31,8 @@ A line, a screen or a traveler is marked ! if it names a trait that's probably m
 
 A **suggestion** has the current arrangement's screen lines in a new order, each under the same branches as before, which are split where that's needed. It keeps both rules, even if the original doesn't. Lines above a **pinned** line stay above it, and those below stay below. With up to 16 screen lines, no valid order has a lower average time. With more, checks are brought forward with the screens that they need, but a quicker order may exist. Nothing is added if no order is valid, or if the original is valid and nothing quicker is found.
 
+A suggestion puts its **printouts**, the lines that print and aren't checks, at the end, since travelers walk off once they have one. That costs nobody any time. Two things stop a printout sooner: it doesn't cross a pin or move if it's pinned, and it stays above a screen that would otherwise lack a fact that it collects. The printouts keep their order, so those above it stay above it. Printing earlier isn't flagged, and s adds nothing for that alone.
+
 The plan is a JSON file, in the form of src/sample.json, where a pinned line has `"pinned"` in place of `"screen"`. If it's still unsaved when the program ends, by q, a signal or a closed terminal, it's *rescued* to a new file in the working folder, named after its own: plan.json.unsaved, or if that's taken, plan.json.unsaved2 and so on. The program says which, and you can open that file like any plan. The plan is printed only if that fails too.
 
 ## What's proved
@@ -62,8 +64,9 @@ These proofs stop at the figures. That each one is drawn in the right row and co
 - A suggestion has just the original's screen lines, each with its pin and under the same branches. So whoever finished still finishes, having visited the same screens as often, and whoever went to a desk still does.
 - It keeps both rules, and no line crosses a pin.
 - If the original is valid, the suggestion has a lower average time, before rounding. A flagged arrangement is never left as it is on the grounds that nothing is quicker.
+- Moving the printouts of a valid order down leaves each traveler's time exactly as it was, and the same check, or none, sends them to a desk. The printouts keep their order among themselves, and so do the other lines.
 
-The search itself isn't proved. Its order is checked on every call for lost or repeated lines, crossed pins and broken rules, and one that failed would be a panic. That it's the quickest, that one is found whenever there is one, and how it's added to the plan, are only tested.
+The search itself isn't proved. The order, once its printouts are moved down, is checked on every call for lost or repeated lines, crossed pins and broken rules, and one that failed would be a panic. That it's the quickest, that one is found whenever there is one, that it was valid before the printouts moved, that they go as far down as they can, and how it's added to the plan, are only tested.
 
 **Moving and saving**
 - A move loses and duplicates no line. The line arrives with all that's under it, and the others keep their order, their branches and their pins. Which line a key moves, and where to, are only tested.
@@ -73,7 +76,7 @@ The search itself isn't proved. Its order is checked on every call for lost or r
 
 ## What's only tested
 - Against a plain model, on generated plans whose screens need, collect and turn away several things each: where a move lands; adding, deleting, pinning and changing lines; the marks and figures in the Outline, Travelers and Compare tabs and in the export's table; and each row's warnings.
-- Against trying every order, on generated outlines of up to 6 screen lines: a suggestion's order, ties included, its branches, and when there's none. On longer ones: that it's valid, and how near it comes to the best.
+- Against trying every order, on generated outlines of up to 6 screen lines: a suggestion's order, ties and printouts included, its branches, and when there's none. On longer ones: that it's valid before and after its printouts move, and how near it comes to the best.
 - By reading generated exports back: that a reader finds the same flow, even with markup in the screens' names, and that it keeps both rules. A separate test has facts and traits that look like the export's own wording.
 - On generated plans and keys: that a plan reads back as it was saved, that no key crashes it, and that undo leads back to the start.
 - On generated groups of branches: that traits which have nothing to do with each other don't multiply the time that the check of facts takes.
@@ -94,9 +97,10 @@ A suggestion for 200 screens takes under 0.1 s with 40 checks, and under 1 s if 
 | rules, exits, search | The two rules of order, where travelers leave for a desk, and the search for a traveler who breaks one |
 | suggestion, precedence | A suggested order and its check, and which lines have to come before which |
 | quickest, good_order | The best order of up to 16 lines, and a good order of more |
+| printouts | Moving a suggestion's printouts down |
 | warnings | The traits that match nothing |
 | study, words, export | All the findings on an arrangement, their wording, and the Markdown |
-| rules_lemmas, export_spec, suggestion_spec | What only the proofs use: the rules for one screen at a time, the text of an export's flow, and what a suggestion has to be |
+| rules_lemmas, export_spec, suggestion_spec, printouts_spec | What only the proofs use: the rules for one screen at a time, the text of an export's flow, what a suggestion has to be, and why printing later costs no time |
 | app, edits, forms | The state of the interface, and what the user can do to it |
 | view, the four tabs, dialogs, help, widgets | The terminal and its keys |
 | main, plan_file | Starting, saving, rescuing and writing the export |
