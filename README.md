@@ -31,9 +31,9 @@ A line, a screen or a traveler is marked ! if it names a trait that's probably m
 
 A **suggestion** has the current arrangement's screen lines in a new order, each under the same branches as before, which are split where that's needed. It keeps both rules, even if the original doesn't. Lines above a **pinned** line stay above it, and those below stay below. With up to 16 screen lines, no valid order has a lower average time. With more, checks are brought forward with the screens that they need, but a quicker order may exist. Nothing is added if no order is valid, or if the original is valid and nothing quicker is found.
 
-A suggestion puts its **printouts**, the lines that print and aren't checks, at the end, since travelers walk off once they have one. That costs nobody any time. Two things stop a printout sooner: it doesn't cross a pin or move if it's pinned, and it stays above a screen that would otherwise lack a fact that it collects. The printouts keep their order, so those above it stay above it. Printing earlier isn't flagged, and s adds nothing for that alone.
+A suggestion puts its **printouts**, the lines that print and aren't checks, at the end, since travelers walk off once they have one. That costs nobody any time. Two things stop a printout sooner: it doesn't cross a pin or move if it's pinned, and it stays above a screen that would otherwise lack a fact that it collects. The printouts keep the order that the search gave them, so those above it stay above it. Printing earlier isn't flagged, and s adds nothing for that alone.
 
-The plan is a JSON file, in the form of src/sample.json, where a pinned line has `"pinned"` in place of `"screen"`. If it's still unsaved when the program ends, by q, a signal or a closed terminal, it's *rescued* to a new file in the working folder, named after its own: plan.json.unsaved, or if that's taken, plan.json.unsaved2 and so on. The program says which, and you can open that file like any plan. The plan is printed only if that fails too.
+The plan is a JSON file, in the form of src/sample.json, where a pinned line has `"pinned"` in place of `"screen"`. If it's still unsaved when the program ends, by q, a signal or a closed terminal, it's *rescued* to a new file in the working folder, named after its own: plan.json.unsaved, or if that's taken, plan.json.unsaved2 and so on. The program says which, and you can open that file like any plan. The plan is printed only if that fails too. A known bug: if the program stays busy for 5 s after a signal or a closed terminal, as in a long suggestion, the unsaved edits are lost (see REVIEWS.md).
 
 ## What's proved
 These hold for any outline and any mix of traits, and not only for the sample travelers. They're about calls that finish, and don't rule out a panic.
@@ -64,15 +64,22 @@ These proofs stop at the figures. That each one is drawn in the right row and co
 - A suggestion has just the original's screen lines, each with its pin and under the same branches. So whoever finished still finishes, having visited the same screens as often, and whoever went to a desk still does.
 - It keeps both rules, and no line crosses a pin.
 - If the original is valid, the suggestion has a lower average time, before rounding. A flagged arrangement is never left as it is on the grounds that nothing is quicker.
-- Moving the printouts of a valid order down leaves each traveler's time exactly as it was, and the same check, or none, sends them to a desk. The printouts keep their order among themselves, and so do the other lines.
+- Printouts are moved down after the search has chosen an order. If that order is valid, the move changes nobody's time, or which check sends them to a desk. The printouts stay in the search's order among themselves, which may not be the original's, and so do the other lines.
 
-The search itself isn't proved. The order, once its printouts are moved down, is checked on every call for lost or repeated lines, crossed pins and broken rules, and one that failed would be a panic. That it's the quickest, that one is found whenever there is one, that it was valid before the printouts moved, that they go as far down as they can, and how it's added to the plan, are only tested.
+The search itself isn't proved. The first two rules hold because its order is checked on every call, and one that failed would be a panic. These are only tested:
+- That "No order is quicker." and "No order keeps the rules." are true.
+- That the search's order is valid before its printouts move.
+- That the printouts do go to the end, or as far down as they can.
+- How the suggestion is added to the plan.
 
 **Moving and saving**
 - A move loses and duplicates no line. The line arrives with all that's under it, and the others keep their order, their branches and their pins. Which line a key moves, and where to, are only tested.
 - An edit, an undo or a redo that changes the plan leaves it due to be saved, and a save that fails leaves it due.
-- Only a save, a rescue and an export write files. A save writes the plan as it is now. It asks to replace only the contents that it last read or wrote, or tried to write, and W reads them afresh. Comparing them is the library's job, and that can miss a write that another kind of program makes at the same instant.
-- If the last save fails, the plan as it is now is rescued, and something is printed in its place only if that fails. A rescue writes nothing but that plan, by a library call that refuses a name that's taken. The file's name, that it opens, and that every way of ending leads to the last save are only tested.
+- Only a save, a rescue and an export write files. A save or a rescue writes the plan as it is now.
+- A save doesn't overwrite a colleague's change until you press W. What's proved is that it asks to replace only the contents that this program last read, wrote or tried to write. Comparing them is the library's job, and that can miss a write that another kind of program makes at the same instant.
+- If the last save fails, the plan is rescued, by a library call that refuses a name that's taken. Something is printed in its place only if the rescue fails too.
+
+These proofs don't show that a save is ever started. That one follows each edit and each way of ending is only tested, and ending during a long suggestion is known to skip it. It's also only tested that a saved, rescued or printed plan opens with all your edits, and that a rescue file gets the right name.
 
 ## What's only tested
 - Against a plain model, on generated plans whose screens need, collect and turn away several things each: where a move lands; adding, deleting, pinning and changing lines; the marks and figures in the Outline, Travelers and Compare tabs and in the export's table; and each row's warnings.
@@ -80,14 +87,14 @@ The search itself isn't proved. The order, once its printouts are moved down, is
 - By reading generated exports back: that a reader finds the same flow, even with markup in the screens' names, and that it keeps both rules. A separate test has facts and traits that look like the export's own wording.
 - On generated plans and keys: that a plan reads back as it was saved, that no key crashes it, and that undo leads back to the start.
 - On generated groups of branches: that traits which have nothing to do with each other don't multiply the time that the check of facts takes.
-- On a simulated machine: saving, with crashes, a full disk, retries and two people at once; rescuing a plan after each way of ending, with disk failures and two rescues at once, and printing one that can't be rescued; and writing the export, but never to the plan's path.
+- On a simulated machine: saving, with crashes, a full disk, retries and two people at once; rescuing a plan after each way of ending an idle program, with disk failures and two rescues at once, and printing one that can't be rescued; and writing the export, but never to the plan's path.
 - By examples: the forms, the wording, and the rest of what the terminal shows.
 
 Names, and that each screen in an outline is listed, are checked at run time, on each load and edit. The runtime lets the program write only the plan, the export, and names in the working folder that have .unsaved in them, as package.stet says.
 
 Moving a line takes under 0.1 s in a typical outline of 1,000 screens with 200 travelers. The check of the rules is exact, and no key works while it runs. It can take over half a second if hundreds of checks turn away the same traits that the branches ask about, and about 3 s if 500 screens need a fact that's collected under each of 100 traits. An outline that's contrived to tangle dozens of traits can make it far slower.
 
-A suggestion for 200 screens takes under 0.1 s with 40 checks, and under 1 s if nearly all are checks. For 1,000 screens with 200 checks it takes about 3 s. No key works meanwhile.
+A suggestion for 200 screens typically takes under 0.1 s with 40 checks, and under 1 s if nearly all are checks. For 1,000 screens with 200 checks it takes about 3 s. If many screens need a fact that's collected under each of dozens of traits, it can take minutes (see REVIEWS.md). No key works meanwhile.
 
 ## Where things are
 | In src/ | What it has |
