@@ -1,55 +1,11 @@
 #!/usr/bin/env python3
 """Types into the built program on a terminal of its own: on the sample, and on plans that are far
 larger than a real kiosk's."""
-import fcntl, json, os, pty, re, select, signal, struct, termios, time
+import json, os, signal
 
-PROGRAM = os.environ["PROGRAM"]
+from driving import launch, play, read_to_end, wait_for
+
 LARGEST = 2**32 - 1
-REDRAW = b"\x0c"
-
-
-def wait_for(terminal, text):
-    wanted, output, deadline = text.replace(" ", "").encode(), b"", time.monotonic() + 30
-    while wanted not in re.sub(rb"\x1b\[[0-9;?]*[a-zA-Z]| ", b"", output):
-        assert time.monotonic() < deadline, f"it didn't show {text!r}, but {output[-3000:]!r}"
-        if select.select([terminal], [], [], 0.3)[0]:
-            output += os.read(terminal, 1 << 16)
-        elif output:
-            os.write(terminal, REDRAW)  # A frame sends only what changed, which may split the text.
-
-
-def read_to_end(terminal):
-    output = b""
-    try:
-        while chunk := os.read(terminal, 1 << 16):
-            output += chunk
-    except OSError:
-        pass
-    return output
-
-
-def launch(arguments):
-    child, terminal = pty.fork()
-    if child == 0:
-        fcntl.ioctl(0, termios.TIOCSWINSZ, struct.pack("HHHH", 24, 80, 0, 0))
-        os.execv(PROGRAM, [PROGRAM, *arguments])
-    return child, terminal
-
-
-def play(arguments, moves):
-    """Types each group of keys and waits for its text to show. Then it quits, and returns the waits."""
-    child, terminal = launch(arguments)
-    waits = []
-    for keys, text in moves:
-        start = time.monotonic()
-        os.write(terminal, keys.encode())
-        wait_for(terminal, text)
-        waits.append(time.monotonic() - start)
-
-    os.write(terminal, b"q")
-    read_to_end(terminal)  # It can't end while the terminal's buffer is full.
-    assert os.waitpid(child, 0)[1] == 0, "it didn't end cleanly"
-    return waits
 
 
 def large_plan():
