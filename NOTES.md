@@ -21,6 +21,7 @@
 14. A suggestion keeps both rules of order, and no line crosses a pin.
 15. A suggestion from a valid arrangement has a lower average time, before rounding.
 16. Printing later costs nobody any time. Each traveler spends exactly as long in a suggestion as before its printouts were moved down, and ends the same way.
+17. When the program ends by q, Ctrl-C, a signal that it can catch or a closed terminal, every edit that was carried out is in the plan or in a rescue file, so long as one can be written.
 
 ## Other rules
 - A route is what a traveler with any mix of traits really visits, whether or not a sample traveler has that mix. A trait keeps one answer along it. It ends at the first check that turns them away, and that check still needs its facts. A line that no route visits is never flagged.
@@ -51,5 +52,7 @@
 - A file that isn't a valid plan is reported and left alone. A new file isn't made until there's something in it.
 - If a save fails, a warning stays up and it's tried again, even if the failed save had already replaced the file. If someone else has changed the file, it isn't overwritten until the user presses W.
 - At the end, one last save is tried, which waits up to 2.5 s for a colleague's save to finish. If it fails, the plan is rescued to the working folder, wherever its own file is, and the exit code is 1 unless a signal ended the program. A folder or a link that has a rescue file's name counts as taking it. Rescue files are never removed, or mentioned at the next start.
+- A signal or a closed terminal drops the work in hand, and any keys that are waiting. q and Ctrl-C are keys, so they wait their turn. A second signal doesn't cut the last save short, and a run that ends with everything saved leaves no rescue file.
+- Keys still work while a save waits for a colleague's, and saving goes on while the program is busy.
 - A colleague's change to the file is noticed when we next save an edit. If they overwrite our saved work and we only quit or export, nothing says that the file no longer has it.
 - An export asks before it replaces a file, and is never written to the plan's path, even before the plan has a file.

@@ -36,7 +36,6 @@ pub type App {
   pub cursor: Cursor = Cursor {},
   pub past: List<Snapshot> = [],
   pub future: List<Snapshot> = [],
-  pub is_saved: Bool = true,
   pub save_trouble: SaveTrouble? = none,
   pub request: Request? = none,
   pub is_help_open: Bool = false,
@@ -85,9 +84,6 @@ pub fn App.refuse(edit self, refusal: Refusal) {
 pub fn App.change(edit self, apply: fn(edit Plan) fails Refusal) fails Refusal {
   claim if fails { identical(self, old self) }
 
-  // A plan that has changed is due to be saved, here and after an undo or a redo.
-  claim not @is_saved or (old @is_saved and @plan == old @plan)
-
   var draft = copy @plan.value
   apply(edit draft)
   draft.validate()
@@ -99,16 +95,12 @@ pub fn App.change(edit self, apply: fn(edit Plan) fails Refusal) fails Refusal {
 }
 
 pub fn App.undo(edit self) {
-  claim not @is_saved or (old @is_saved and @plan == old @plan)
-
   earlier = @past.pop() else return @tell("There's nothing to undo.")
   @future.push(Snapshot { ..earlier, plan: @plan })
   @restore(earlier)
 }
 
 pub fn App.redo(edit self) {
-  claim not @is_saved or (old @is_saved and @plan == old @plan)
-
   later = @future.pop() else return @tell("There's nothing to redo.")
   @past.push(Snapshot { ..later, plan: @plan })
   @restore(later)
@@ -123,7 +115,6 @@ fn App.adopt(edit self, take version: Frozen<Plan>) {
   @studies = version.arrangements.map(arrangement => @study_for(version, arrangement))
   @unmatched = Frozen.of(unmatched_traits(version))
   @plan = version
-  @is_saved = false
   @keep_cursor_in_lists()
 }
 

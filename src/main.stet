@@ -2,17 +2,22 @@
 //
 // Edits the plan in FILE on the terminal, and saves it as it changes.
 import cli
+import cores
 import file_details
 import io
 import screen_io { ScreenIo }
+import sockets { SignalQueue }
 import system
 import tasks
 import terminal
+import unix { SignalKind }
 import extra/term_ui as ui
 import ./app { App }
 import ./export
+import ./handover { Handover }
 import ./plan { Plan, Refusal }
 import ./plan_file { PlanFile }
+import ./saver
 import ./view
 
 // Arranges an airport kiosk's check-in screens, and shows how long each kind of traveler spends.
@@ -24,12 +29,16 @@ data Options {
 
 Options is cli.Cli { file as "FILE", export as "--export OUT" }
 
-// How long the program has to finish after a signal such as SIGTERM.
-const time_to_stop = 5s
+// The most that the program may take to end after a signal such as SIGTERM, as on a slow disk.
+const time_to_stop = 30s
 
-// A save that's kept waiting has to leave some of that time for a rescue.
-const time_for_last_save = time_to_stop / 2
-const save_interval = 250ms
+// Once the plan is in a file, a signal waits only this long for the view.
+const time_for_view_to_end = 500ms
+
+// Every signal that would end the program, and that it can catch.
+const ending_signals: List<SignalKind> = SignalKind.all.filter(
+  kind => kind.can_be_received and kind is not :winch | :chld | :cont | :tstp | :urg
+)
 
 // The plan's file is only written by a save that looks for a colleague's change, and any other file
 // only by an export or a rescue.
@@ -41,37 +50,11 @@ claim never uses files except [
   export_flow,
 ]
 
-type State { app: App, file: PlanFile }
-
-fn State.save(edit self, path: Path) {
-  // The plan counts as saved only once it has been.
-  claim if succeeds {
-    any PlanFile.save(_, _, version) returned _ { version == @app.plan.value }
-  } else {
-    @app.is_saved == old @app.is_saved
-  }
-
-  @file.save(path, @app.plan)
-  @app.is_saved = true
-  @app.save_trouble = none
-}
-
-// The work goes on after a failure, and the save is tried again.
-fn State.autosave(edit self, path: Path) {
-  if not @app.is_saved and ui.every("save", save_interval) {
-    @save(path) catch e {
-      @app.save_trouble = if e.reason is :changed { :changed_by_another } else { :failed("{e}") }
-    }
-  }
-}
-
-fn State.do_request(edit self, options: Options) {
-  match @app.request.take() else return {
-    :overwrite_plan => @file.allow_overwrite(options.file.path()) catch e {
-      @app.save_trouble = :failed("{e}")
-    }
-    :export(may_replace) => export_flow(edit @app, options, may_replace) catch e {
-      @app.refuse(match e {
+fn do_request(edit state: App, options: Options) {
+  match state.request.take() else return {
+    :overwrite_plan => Handover.allow_overwrite()
+    :export(may_replace) => export_flow(edit state, options, may_replace) catch e {
+      state.refuse(match e {
         Refusal(refusal) => refusal
         io.Error(error) => Refusal { reason: "Not exported: {error}" }
       })
@@ -124,73 +107,87 @@ fn is_plan_file(path: Path, plan_path: Path) -> Bool {
     or io.is_within(file_details.resolve_link(path), file_details.resolve_link(plan_path))
 }
 
-// Takes over the terminal, runs the view until it ends, and then puts the terminal back.
-fn run_on_screen(edit state: State, options: Options) -> ui.Ending {
-  (ending, received) = terminal.full_screen(time_to_stop, screen => with ScreenIo = screen.io() {
-    ui.run(edit state, (edit draft, edit provider) => with ui.View = edit provider {
-      view.show(edit draft.app)
-      draft.do_request(options)
-      draft.autosave(options.file.path())
+fn run_view(take state: App, options: Options, screen: terminal.Screen) {
+  redrawing = ui.Options { redraw_on: handover.changes }
+  ending = with ScreenIo = screen.io() {
+    ui.run(edit state, redrawing, (edit draft, edit provider) => with ui.View = edit provider {
+      draft.save_trouble = Handover.trouble()
+      view.show(edit draft)
+
+      // The saver has each edit before it's drawn, and before the next key is handled.
+      if not Handover.offer(draft.plan) { return ui.quit() }
+      do_request(edit draft, options)
     })
+  }
+
+  Handover.end_view(ending)
+}
+
+fn wait_for_view(limit: Duration = forever) -> Bool {
+  handover.changes.wait_until(limit, () => Handover.ending() is not none)
+}
+
+// Saves until the view ends or a signal comes. The view may be busy or stuck for good, so nothing
+// here waits for it, or writes to the terminal, until the plan has been saved or rescued.
+fn run_saver(take file: PlanFile, path: Path, signals: SignalQueue) {
+  claim saver.save_or_rescue returned _
+  claim before Signals.exit_with_signal(_) { saver.save_or_rescue returned _ }
+
+  (_, _, received) =
+    tasks.race(() => saver.autosave(edit file, path), () => wait_for_view(), () => signals.next())
+  tasks.uncanceled(forever, () => {
+    fate = saver.save_or_rescue(file, path)
+    Handover.settle(fate)
+    signal = received else signals.next(wait: 0s) else return
+    Signals.exit_with_signal(signal)
+
+    // A plan that has to be printed needs the view to give the terminal back first.
+    if fate is not :unwritten(_, _, _) and not wait_for_view(time_for_view_to_end) {
+      fate.announce()
+      tasks.quit(signal.exit_code())
+    }
+  })
+}
+
+// Takes over the terminal, runs the view and the saver until both end, and puts the terminal back.
+fn run_on_screen(state: App, file: PlanFile, options: Options) {
+  (_, received) = terminal.full_screen(time_to_stop, screen => {
+    // If `full_screen` saw SIGINT, one that followed another signal would end the program at once.
+    // It has to see SIGTERM and SIGHUP, to wake from Ctrl-Z without taking the terminal again.
+    sockets.ignore_signals([:int], () => sockets.receive_signals(ending_signals, signals => {
+      cores.each(2, core => if core == 0 {
+        run_view(state, options, screen)
+      } else {
+        run_saver(file, options.file.path(), signals)
+      })
+    }))
   })
 
   // If a signal stopped the program, it exits by that signal once main has returned.
   if received is some(signal) { Signals.exit_with_signal(signal) }
-  ending
-}
-
-fn start(options: Options) -> State {
-  (file, found) = plan_file.open(options.file.path())
-  if found is none and options.sample {
-    var sample = App.new(Plan.sample())
-    sample.is_saved = false
-    return State { app: sample, file }
-  }
-
-  State { app: App.new(found else Plan {}), file }
-}
-
-// Returns false if the plan couldn't be saved, and was rescued instead.
-fn save_or_rescue(edit state: State, path: Path) -> Bool {
-  claim result == state.app.is_saved
-
-  // An unsaved plan goes to a file of its own, and is printed only if that fails.
-  claim result
-    or (any plan_file.rescue(_, version) returned _ { version == state.app.plan.value })
-    or Console.print called
-  claim before Console.print(_) { plan_file.rescue called and not plan_file.rescue returned _ }
-  claim if result { plan_file.rescue never called }
-
-  if state.app.is_saved { return true }
-  tasks.limit_waits(time_for_last_save, () => state.save(path)) catch e {
-    name = plan_file.rescue(path, state.app.plan) catch second {
-      Console.print(state.app.plan.to_json())
-      Log.line("kioskflow: can't save the plan, so it's printed above: {e}; {second}")
-      return false
-    }
-
-    Log.line("kioskflow: can't save the plan, so it's in {name}: {e}")
-    return false
-  }
-
-  true
 }
 
 fn main() -> u8 {
   options = cli.read<Options>("kioskflow") catch e { return cli.report(e) }
-  var state = start(options) catch e {
+  (file, found) = plan_file.open(options.file.path()) catch e {
     return io.report(1, "kioskflow: can't open the plan: {system.unquoted_line(e.reason)}")
   }
 
-  ending: ui.Ending? = run_on_screen(edit state, options) catch e {
-    Log.line("kioskflow: can't use the terminal: {e}")
-    none
-  }
+  is_new_sample = found is none and options.sample
+  state = App.new(if is_new_sample { Plan.sample() } else { found else Plan {} })
+  with Handover = handover.State.new(state.plan, is_saved: not is_new_sample) {
+    run_on_screen(state, file, options) catch e {
+      Log.line("kioskflow: can't use the terminal: {e}")
+    }
 
-  if not save_or_rescue(edit state, options.file.path()) { return 1 }
-  match ending {
-    some(:quit) => 0
-    some(:interrupted) => 130  // as a shell reports Ctrl-C
-    none => 1
+    // With no terminal, the saver hasn't run.
+    fate = Handover.fate() else saver.save_or_rescue(file, options.file.path())
+    fate.announce()
+    if fate is not :saved { return 1 }
+    match Handover.ending() {
+      some(:quit) => 0
+      some(:interrupted) => 130  // as a shell reports Ctrl-C
+      none => 1
+    }
   }
 }

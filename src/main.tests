@@ -191,10 +191,6 @@ fn leave(process: HostProcess, way: WayOut) -> Int {
 test "whatever stops the save and however it ends, the edits are in a file that's new"
     with scenarios {
   (obstacle, way, taken) = (each(Obstacle.all), each(WayOut.all), each(0..3))
-
-  // No key is read while a save waits for its turn.
-  if obstacle == :slow_colleague and way is :q | :control_c | :closed_input { return }
-
   scenarios.run(main, autostart: false, () => {
     names = ["p.json.unsaved", "p.json.unsaved2", "p.json.unsaved3"]
     write_file("team/p.json", Plan.sample().to_json())
@@ -216,6 +212,48 @@ test "whatever stops the save and however it ends, the edits are in a file that'
     said = process.terminal_output() + process.stderr()
     expect said.contains("it's in {names[taken]}") and not said.contains(`"screens"`)
     expect names.all(name => read_file("team/{name}") is none)
+  })
+}
+
+test "edits that come during a slow save are saved too, and leave no rescue file" with scenarios {
+  (way, delay) = (each(WayOut.all), each(100ms, 900ms, 1s, 1100ms, 2s))
+  scenarios.run(main, autostart: false, () => {
+    write_file("p.json", Plan.sample().to_json())
+    process = launch("p.json")
+    _ = tasks.all(
+      () => io.update("p.json", _ => {
+        _ = tasks.sleep(2s)
+        Plan.sample().to_json().into_bytes()
+      }),
+      () => {
+        process.type_text("J")
+        _ = tasks.sleep(1s)
+        process.type_text("J")
+        _ = tasks.sleep(delay)
+        _ = leave(process, way)
+        expect process.wait_for_exit(6s) is some(code) and code != 1
+      },
+    )
+
+    expect plan_in("p.json") == after_keys("JJ").plan.value and read_file("p.json.unsaved") is none
+  })
+}
+
+test "W counts even just before q, and only for the conflict that's shown" with scenarios {
+  scenarios.run(main, autostart: false, () => {
+    hasty = lose_a_conflict()
+    hasty.type_text("Wq")
+    expect hasty.wait_for_exit(1s) == 0 and plan_in("p.json") == after_keys("J").plan.value
+
+    insistent = lose_a_conflict()
+    for _ in 0..200 {
+      insistent.type_text("W")
+      _ = tasks.sleep(3ms)
+    }
+
+    write_file("p.json", `{}`)
+    press(insistent, "J", "Not saved")
+    expect read_file("p.json") == `{}`
   })
 }
 

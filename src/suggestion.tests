@@ -143,7 +143,7 @@ test "s adds nothing if no order is quicker, or none is valid, or in another tab
   )
   state = after_keys(keys)
   expect said(state) == message and state.plan.value == Plan.sample()
-  expect state.past.is_empty() and state.is_saved
+  expect state.past.is_empty()
   expect said(after_keys("s", Plan {})) == "No order is quicker."
 }
 
