@@ -1,7 +1,7 @@
 import ./app { App }
 import ./driver { after_keys, down, picture }
 import ./export
-import ./fixtures { if_has, pinned, step }
+import ./fixtures { if_has, if_lacks, pinned, step }
 import ./flow
 import ./model { Kiosk, Stroke, TravelerSketch }
 import ./order_model {
@@ -335,4 +335,80 @@ test "a printout goes past a screen that gets the fact elsewhere on every route"
   ]
   expect sketch(after_keys("s", small_airport(steps, receipts)).arrangement().steps)
     == "Check pet, {rest}"
+}
+
+fn bag_drop(take steps: List<Step>) -> Plan {
+  screens = [
+    Screen { name: "Welcome", seconds: 4 },
+    Screen { name: "Any bags?", seconds: 8, collects: ["bags"] },
+    Screen { name: "Dangerous goods", seconds: 10, turns_away: ["restricted item"] },
+    Screen { name: "Cabin rules", seconds: 6 },
+    Screen { name: "Weigh bags", seconds: 12, collects: ["bags"] },
+  ]
+  model.plan_of(Kiosk { screens, steps }, [
+    Traveler { name: "Commuter", weight: 6 },
+    Traveler { name: "Family", weight: 3, traits: ["bags"] },
+    Traveler { name: "Hunter", weight: 1, traits: ["bags", "restricted item"] },
+  ])
+}
+
+const goods = if_has("bags", [step("Dangerous goods")])
+const cabin = if_lacks("bags", [step("Cabin rules")])
+
+fn problems(state: App) -> List<Text> {
+  state.study().problems.map(problem => words.problem(problem, state.study().stops))
+}
+
+test "a branch stays below the question that decides it" {
+  start = bag_drop([step("Any bags?"), goods])
+  unmoved = after_keys("s", start)
+  expect problems(unmoved).is_empty()
+  expect unmoved.plan.value == start and said(unmoved) == "No order is quicker."
+
+  state = after_keys("s", bag_drop([step("Welcome"), step("Any bags?"), goods]))
+  expect sketch(state.arrangement().steps) == "Any bags?, with bags (Dangerous goods), Welcome"
+  expect said(state) == "Average 16.0 s → 15.6 s. No order is quicker."
+}
+
+test "a branch above its question is flagged and not exported, and s mends it" {
+  start = bag_drop([goods, cabin, step("Any bags?")])
+  expect problems(after_keys("", start)) == [
+    "Travelers with bags reach Dangerous goods before any screen collects bags.",
+    "Travelers without bags reach Cabin rules before any screen collects bags.",
+  ]
+  expect export.document(start, start.arrangements[0]) is none
+
+  state = after_keys("s", start)
+  expect sketch(state.arrangement().steps)
+    == "Any bags?, with bags (Dangerous goods), without bags (Cabin rules)"
+  expect said(state) == "Average 14.8 s → 15.6 s. No order is quicker."
+
+  blocked = after_keys(down.repeat(4) + "ps", start)
+  expect said(blocked) == "No order keeps the rules and the pins." and names(blocked).size == 1
+}
+
+test "a screen that's unused, or under a branch on its trait, doesn't ask it" {
+  expect problems(after_keys("", bag_drop([goods, cabin]))).is_empty()
+
+  start = bag_drop([step("Welcome"), if_has("bags", steps_of(["Weigh bags", "Dangerous goods"]))])
+  expect problems(after_keys("", start)).is_empty()
+  state = after_keys("s", start)
+  expect sketch(state.arrangement().steps)
+    == "with bags (Dangerous goods), Welcome, with bags (Weigh bags)"
+  expect said(state) == "Average 12.8 s → 11.2 s. No order is quicker."
+}
+
+test "a trait counts once, however many branches and lists need it" {
+  var start = bag_drop([if_has("bags", [if_lacks("pet", [goods])]), step("Any bags?")])
+  if each(false, true) { start.screens[2].needs = ["bags"] }
+  expect problems(after_keys("", start)) == [
+    "Travelers with bags and without pet reach Dangerous goods before any screen collects bags.",
+  ]
+}
+
+test "a screen's needs are shown and exported as they were typed" {
+  state = after_keys(down + down, bag_drop([step("Any bags?"), cabin]))
+  expect picture(state).contains("Cabin rules: needs and collects nothing")
+  document = export.document(state.plan, state.arrangement()) else panic("it's valid")
+  expect document.contains("**Cabin rules** (0:06): needs and collects nothing")
 }
