@@ -1,6 +1,7 @@
 // An arrangement as a Markdown document, to hand to whoever builds the kiosk.
 part export_spec
 
+import ./asking { asks_first }
 import ./flow { named, route }
 import ./kiosk { Condition, Screen, Traveler }
 import ./outline { Entry, Row, Step, rows }
@@ -13,6 +14,7 @@ import ./words
 pub fn document(whole: Plan, arrangement: Arrangement) -> Text? {
   claim (result is not none) == every traits: List<Text> {
     keeps_rules(route(whole.screens, arrangement.steps, traits), traits)
+      and asks_first(whole.screens, arrangement.steps, traits)
   }
 
   // Its flow is the outline that was checked: the same lines, in order, under the same branches.

@@ -4,8 +4,9 @@ import ./outline { Branch, Entry, Step }
 import ./plan { Arrangement, Plan }
 import ./report { Totals }
 
-// With so few of each, generated screens and branches often share them.
-pub type Fact = booking | seat | passport
+// With so few of each, generated screens and branches often share them. Two of the facts are
+// traits too, so that outlines ask those.
+pub type Fact = booking | seat | passport | bags | pet
 pub type Feature = bags | pet | minor
 
 // A sketch may name any of them, in any order. One that's named twice counts once.
@@ -190,13 +191,27 @@ pub fn totals(built: Kiosk, people: [Traveler]) -> Totals {
 
 pub type Fault = lacks(fact: Text) | prints_early
 
+// The traits that an outline asks.
+fn questions(built: Kiosk) -> List<Text> {
+  rows(built.steps).flat_map(
+    line => built.screens
+      .filter(screen => line.entry == :screen(screen.name))
+      .flat_map(screen => screen.collects)
+      .filter(fact => not line.under.has(:has(fact)) and not line.under.has(:lacks(fact)))
+  )
+}
+
 // Each line where a traveler with these traits is harmed, and how.
 pub fn harms(built: Kiosk, traits: [Text]) -> List<(Size, Fault)> {
   var found = List<(Size, Fault)>(), given = List<Text>(), printed = List<Size>()
+  (lines, asked) = (rows(built.steps), questions(built))
   for sight in walk(built, traits) {
-    for fact in sight.screen.needs.filter(fact => not given.has(fact)) {
-      found.push((sight.row, :lacks(fact)))
+    var needs = copy sight.screen.needs
+    for when in lines[sight.row].under {
+      if when is :has(name) | :lacks(name) and asked.has(name) { needs.push_unique(name) }
     }
+
+    for fact in needs.filter(fact => not given.has(fact)) { found.push((sight.row, :lacks(fact))) }
 
     if sight.screen.turns_away.any(name => traits.has(name)) {
       for row in printed { found.push((row, :prints_early)) }
@@ -218,19 +233,22 @@ pub fn faults(built: Kiosk) -> Set<(Size, Fault)> {
 }
 
 // Few generated kiosks keep the rules, so this drops just the needs and printing that break them.
+// A need that comes from a branch is dropped by no longer asking its trait.
 pub fn mended(built: Kiosk) -> Kiosk {
   var screens = copy built.screens
   lines = rows(built.steps)
   for (row, fault) in faults(built) {
-    edit screen = screens.first_where(screen => lines[row].entry == :screen(screen.name))
+    at = screens.find_where(screen => lines[row].entry == :screen(screen.name))
       else panic("only a screen has a fault")
     match fault {
-      :lacks(fact) => screen.needs.retain(needed => needed != fact)
-      :prints_early => screen.prints = false
+      :lacks(fact) if built.screens[at].needs.has(fact) =>
+        screens[at].needs.retain(needed => needed != fact)
+      :lacks(fact) => for edit screen in screens { screen.collects.retain(other => other != fact) }
+      :prints_early => screens[at].prints = false
     }
   }
 
-  Kiosk { screens, steps: built.steps }
+  if screens == built.screens { built } else { mended(Kiosk { screens, steps: built.steps }) }
 }
 
 // The traits that are asked about and that nobody has, and those that are had and never asked

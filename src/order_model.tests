@@ -21,7 +21,7 @@ pub fn scrambled(seed: u32, line_count: Size, has_pins: Bool = false) -> Kiosk {
       screens.push(Screen {
         name: "S{screens.size}",
         seconds: u32(rng.below(longest + 1)),
-        needs: some_of(edit rng, facts, 7),
+        needs: some_of(edit rng, facts, 12),
         collects: some_of(edit rng, facts, 3),
         turns_away: some_of(edit rng, features, 6),
         prints: rng.below(6) == 0,

@@ -83,7 +83,14 @@ test "a fact or a trait is listed as in use exactly when it's anywhere in the fi
   strokes: List<Stroke>,
   sketches: List<TravelerSketch>,
 ) {
-  whole = model.plan_of(model.build(strokes), model.travelers_from(sketches))
+  var whole = model.plan_of(model.build(strokes), model.travelers_from(sketches))
+
+  // This tells a fact from a trait of the same name in the file's text.
+  for edit screen in whole.screens {
+    for edit fact in screen.needs { fact += " fact" }
+    for edit fact in screen.collects { fact += " fact" }
+  }
+
   whole.validate() catch e {
     expect e.reason.contains("nested that deeply")
     return
@@ -91,7 +98,7 @@ test "a fact or a trait is listed as in use exactly when it's anywhere in the fi
 
   saved = whole.to_json()
   for fact in model.Fact.all {
-    expect whole.facts().has(fact.name) == saved.contains("\"{fact.name}\"")
+    expect whole.facts().has("{fact.name} fact") == saved.contains("\"{fact.name} fact\"")
   }
 
   for feature in model.Feature.all {

@@ -1,5 +1,6 @@
 import ./fixtures { if_has, if_lacks, step }
 import ./model { Kiosk, Stroke }
+import ./order_model { scrambled }
 import ./outline { Step }
 
 const screens = [
@@ -97,6 +98,10 @@ fn check_problems(built: Kiosk) {
 
 test "each route's faults are the ones flagged, at their own lines" (strokes: List<Stroke>) {
   check_problems(model.build(strokes))
+}
+
+test "so they are where branches are often on traits that are asked" (seed: u32, length: u8) {
+  check_problems(scrambled(seed, length % 12))
 }
 
 test "an outline whose faults are mended isn't flagged" (strokes: List<Stroke>) {

@@ -1,4 +1,5 @@
 // All that's worked out about one arrangement, so that drawing it computes nothing.
+import ./asking { asks_first }
 import ./flow { Stop, named, route, screen_rows, shown, stand_for }
 import ./kiosk { Screen, Traveler }
 import ./outline { Line, Row, Step, lists, rows }
@@ -46,8 +47,9 @@ pub fn Study.new(screens: [Screen], travelers: [Traveler], steps: [Step]) -> Stu
   claim every traits: List<Text> { shown(result.stops, traits) == route(screens, steps, traits) }
 
   // An arrangement has problems exactly when some route breaks a rule.
-  claim result.problems.is_empty()
-    == every traits: List<Text> { keeps_rules(route(screens, steps, traits), traits) }
+  claim result.problems.is_empty() == every traits: List<Text> {
+    keeps_rules(route(screens, steps, traits), traits) and asks_first(screens, steps, traits)
+  }
 
   claim every problem in result.problems { is_accurate(result.stops, problem) }
   claim every at in 0..result.stops.size { is_flagged_if_broken(result.stops, at, result.problems) }

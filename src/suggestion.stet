@@ -3,6 +3,7 @@
 part suggestion_spec
 
 import bitset { BitSet }
+import ./asking { asks_first }
 import ./flow { Stop, route, screen_rows, shown, stand_for }
 import ./good_order
 import ./kiosk { Screen, Traveler, meets_all }

@@ -2,7 +2,9 @@
 part of suggestion
 
 spec fn always_keeps_rules(screens: [Screen], steps: [Step]) -> Bool {
-  every traits: List<Text> { keeps_rules(route(screens, steps, traits), traits) }
+  every traits: List<Text> {
+    keeps_rules(route(screens, steps, traits), traits) and asks_first(screens, steps, traits)
+  }
 }
 
 // The average time is this over the travelers' total weight.
