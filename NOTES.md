@@ -22,12 +22,13 @@
 15. A suggestion from a valid arrangement has a lower average time, before rounding.
 16. Printing later costs nobody any time. Each traveler spends exactly as long in a suggestion as before its printouts were moved down, and ends the same way.
 17. When the program ends by q, Ctrl-C, a signal that it can catch or a closed terminal, every edit that was carried out is in the plan or in a rescue file, so long as one can be written.
+18. In an exported flow or a suggestion, nobody visits a screen under a branch on an asked trait before they've been asked. In rules 1, 3 and 14, such a screen needs that fact.
 
 ## Other rules
 - A route is what a traveler with any mix of traits really visits, whether or not a sample traveler has that mix. A trait keeps one answer along it. It ends at the first check that turns them away, and that check still needs its facts. A line that no route visits is never flagged.
 - Some travelers of the kind that a problem names really suffer it, though others may be turned away sooner, or pass the check. An early printout's message names the last check that can turn its travelers away, and the branches that the two are under.
 - A screen can't rely on a fact that it collects itself.
-- A branch relies on no fact. The kiosk is taken to know a traveler's traits, and only screens need facts.
+- A line's problems come in the order of its screen's listed needs, and then of its branches' asked traits, from the outermost inward. A branch with no screen under it needs nothing.
 - An edit that breaks a rule is allowed and flagged, since reordering passes through broken arrangements. Only the export is refused.
 - A traveler of weight 0 and a check that's in no outline both count toward matching a trait. The top line counts each unmatched trait of the plan once, whichever arrangement is shown.
 - Warnings come last in a selected row's details. Travelers are marked in their own tab, and not in the panel beside the outline.

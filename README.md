@@ -27,6 +27,8 @@ A full-screen terminal program for putting an airport kiosk's check-in screens i
 
 A line is marked ✗ if some route reaches it without a fact that it needs, or if some route gets its printout and is turned away at a later screen. A route ends at the first check that turns its traveler away. Selecting it says which travelers that happens to. Such an arrangement can't be exported.
 
+A branch has to wait for the question that decides it. An arrangement **asks** a trait if one of its screen lines collects a fact of exactly that name, and that line is under no branch on that trait. A screen line under a branch on an asked trait, "with" or "without", at any depth, then needs that fact as if its screen listed it, and only once if it does. The needs that are shown, saved and exported stay as you typed them. The kiosk is taken to know every other trait, as from the booking. So a fact with another name, such as bag count, doesn't decide a branch on bags, and s may put that branch above it.
+
 A line, a screen or a traveler is marked ! if it names a trait that's probably mistyped: one that no traveler has, or that no check or branch uses. Selecting it says which, and the top line counts these warnings. A ✗ takes the mark's place. A warning isn't a problem, so n skips it, and it makes no difference to the export. NOTES.md has the finer rules.
 
 A **suggestion** has the current arrangement's screen lines in a new order, each under the same branches as before, which are split where that's needed. It keeps both rules, even if the original doesn't. Lines above a **pinned** line stay above it, and those below stay below. With up to 16 screen lines, no valid order has a lower average time. With more, checks are brought forward with the screens that they need, but a quicker order may exist. Nothing is added if no order is valid, or if the original is valid and nothing quicker is found.
@@ -39,7 +41,7 @@ The plan is a JSON file, in the form of src/sample.json, where a pinned line has
 These hold for any outline and any mix of traits, and not only for the sample travelers. They're about calls that finish, and don't rule out a panic.
 
 **The rules of order**
-- An arrangement has no problems, and gets an export document, exactly when nobody visits a screen before its facts were collected, and nobody gets a printout and is turned away at a later screen.
+- An arrangement has no problems, and gets an export document, exactly when nobody visits a screen before its facts were collected, nobody visits one under a branch on an asked trait before they've been asked, and nobody gets a printout and is turned away at a later screen.
 - Each screen that breaks a rule on some route has a problem of its own. Some travelers of the kind that a problem names do reach that screen without that fact, or do get that printout and are then turned away by that check. Wording a problem and drawing its ✗ are only tested.
 
 **Warnings**
@@ -102,6 +104,7 @@ A suggestion for 200 screens typically takes under 0.1 s with 40 checks, and und
 | kiosk, outline, plan | Screens and travelers, the outline and its moves, and the whole plan |
 | flow, trip, report | What a route is, one traveler's trip, and waste and averages |
 | rules, exits, search | The two rules of order, where travelers leave for a desk, and the search for a traveler who breaks one |
+| asking | Which traits an outline asks, and the rule that branches wait for them |
 | suggestion, precedence | A suggested order and its check, and which lines have to come before which |
 | quickest, good_order | The best order of up to 16 lines, and a good order of more |
 | printouts | Moving a suggestion's printouts down |

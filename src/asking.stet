@@ -1,8 +1,49 @@
 // A kiosk can't take a branch on a trait that it asks about until it has asked.
-import ./flow { named, screen_rows }
+import ./flow { Stop, named, screen_rows, stand_for }
 import ./kiosk { Condition, Screen, meets_all }
 import ./outline { Row, Step, rows }
-import ./trip { rejects }
+import ./rules { is_collected }
+import ./trip { reaches, rejects }
+
+// A fact is in the result if a branch on a trait of that name has to wait for it.
+pub fn asked_traits(stops: [Stop]) -> Set<Text> {
+  claim every name: Text {
+    result.has(name) == any stop in stops {
+      stop.screen.collects.has(name) and not is_about(stop.conditions, name)
+    }
+  }
+
+  Set.of(
+    stops.flat_map(
+      stop => stop.screen.collects.filter(
+        fact => not stop.conditions.any(condition => condition.subject() == fact)
+      )
+    )
+  )
+}
+
+// Lists each asked trait of these branches once, from the outermost inward.
+pub fn traits_among(branches: [Condition], asked: Set<Text>) -> List<Text> {
+  claim every name: Text {
+    result.has(name) == (is_about(branches, name) and asked.has(name))
+  }
+
+  var found = List<Text>()
+  for condition in branches {
+    if asked.has(condition.subject()) { found.push_unique(condition.subject()) }
+  }
+
+  found
+}
+
+pub spec fn are_branch_needs(stops: [Stop], screens: [Screen], lines: [Row]) -> Bool {
+  every stop in stops {
+    every name: Text {
+      stop.branch_needs.has(name)
+        == (is_about(stop.conditions, name) and asks(screens, lines, name))
+    }
+  }
+}
 
 // The traveler visits no screen under a branch on an asked trait before they've been asked.
 pub spec fn asks_first(screens: [Screen], steps: [Step], traits: [Text]) -> Bool {
@@ -13,10 +54,14 @@ pub spec fn asks_first(screens: [Screen], steps: [Step], traits: [Text]) -> Bool
 spec fn is_asked_by(screens: [Screen], lines: [Row], at: Int, traits: [Text]) -> Bool {
   not visits(screens, lines, at, traits) or every name: Text {
     if is_about(lines[at].under, name) and asks(screens, lines, name) {
-      any earlier in lines[..at] {
-        meets_all(earlier.under, traits) and collects(screens, earlier, name)
-      }
+      was_asked(screens, lines[..at], name, traits)
     }
+  }
+}
+
+spec fn was_asked(screens: [Screen], above: [Row], name: Text, traits: [Text]) -> Bool {
+  any line in above {
+    meets_all(line.under, traits) and collects(screens, line, name)
   }
 }
 
@@ -45,4 +90,27 @@ spec fn collects(screens: [Screen], line: Row, fact: Text) -> Bool {
 
 spec fn screen_of(screens: [Screen], line: Row) -> Screen? {
   if line.entry is :screen(name) { named(screens, name) } else { none }
+}
+
+// The same rule for one stop of an outline that's been laid out, which is how it's checked.
+pub spec fn is_decided_at(stops: [Stop], at: Int, traits: [Text]) -> Bool {
+  not reaches(stops, at, traits)
+    or every name in stops[at].branch_needs { is_collected(stops[..at], name, traits) }
+}
+
+pub proof fn decided_at_each_stop(stops: [Stop], screens: [Screen], lines: [Row], traits: [Text]) {
+  require stand_for(stops, screens, lines, []), are_branch_needs(stops, screens, lines)
+  claim every at in 0..stops.size {
+    is_decided_at(stops, at, traits) == is_asked_by(screens, lines, at, traits)
+  }
+
+  prove every at in 0..stops.size {
+    reaches(stops, at, traits) == visits(screens, lines, at, traits)
+  }
+
+  prove every at in 0..stops.size {
+    every name: Text {
+      is_collected(stops[..at], name, traits) == was_asked(screens, lines[..at], name, traits)
+    }
+  }
 }

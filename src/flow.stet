@@ -1,9 +1,25 @@
 // An outline laid out in a row, with each screen's details and the conditions for seeing it.
+import ./asking { are_branch_needs }
 import ./kiosk { Condition, Screen, meets_all }
 import ./outline { Row, Step, branch_rows, rows }
 
 // A screen at one place in an outline. `conditions` are those of the branches that it's under.
-pub data Stop { screen: Screen, conditions: List<Condition>, is_pinned: Bool = false }
+pub data Stop {
+  screen: Screen,
+  conditions: List<Condition>,
+  is_pinned: Bool = false,
+  // The traits of those branches that the outline asks.
+  branch_needs: List<Text> = [],
+}
+
+// All the facts that have to be collected before this stop.
+pub fn Stop.needs(self) -> List<Text> {
+  claim every fact: Text {
+    result.has(fact) == (@screen.needs.has(fact) or @branch_needs.has(fact))
+  }
+
+  @screen.needs + @branch_needs.filter(fact => not @screen.needs.has(fact))
+}
 
 // The screens that a traveler with these traits is shown, in order, if no check turns them away.
 // This says what an outline means. The claims about time and the rules are about the part of it
@@ -57,8 +73,14 @@ pub spec fn stand_for(stops: [Stop], screens: [Screen], rows: [Row], outer: [Con
 pub fn lay_out(screens: [Screen], steps: [Step]) -> List<Stop> {
   claim every traits: List<Text> { shown(result, traits) == route(screens, steps, traits) }
   claim stand_for(result, screens, screen_rows(rows(steps)), [])
+  claim are_branch_needs(result, screens, screen_rows(rows(steps)))
 
-  stops_under(screens, steps, [])
+  bare = stops_under(screens, steps, [])
+  asked = asking.asked_traits(bare)
+  stops =
+    bare.map(stop => Stop { ..stop, branch_needs: asking.traits_among(stop.conditions, asked) })
+  proof shown_alike(stops, bare)
+  stops
 }
 
 fn stops_under(screens: [Screen], steps: [Step], conditions: [Condition]) -> List<Stop> {
@@ -94,6 +116,19 @@ fn stops_under(screens: [Screen], steps: [Step], conditions: [Condition]) -> Lis
   }
 
   stops
+}
+
+pub proof fn shown_alike(stops: [Stop], others: [Stop]) {
+  require stops.size == others.size,
+    every at, stop in stops {
+      stop.screen == others[at].screen and stop.conditions == others[at].conditions
+    }
+
+  claim every traits: List<Text> { shown(stops, traits) == shown(others, traits) }
+
+  if stops.size > 0 {
+    shown_alike(stops[..stops.size - 1], others[..others.size - 1])
+  }
 }
 
 proof fn stand_for_branch(

@@ -34,7 +34,7 @@ fn checks_and_sources(stops: [Stop], lines: [Size]) -> List<Size> {
         or stops[line].screen.collects.any(fact => needed.has(fact))
     )
     if more == found { return found }
-    for line in more { needed.extend(stops[line].screen.needs) }
+    for line in more { needed.extend(stops[line].needs()) }
     found = more
   }
 }

@@ -12,11 +12,12 @@ import ./kiosk { meets_all }
 // the lines that would spare them. None of those is placed, and one of them has to come first.
 pub fn obstacle(stops: [Stop], placed: BitSet, line: Size) -> BitSet? {
   stop = stops[line]
-  if stop.screen.needs.is_empty() and not stop.screen.prints { return none }
+  needs = stop.needs()
+  if needs.is_empty() and not stop.screen.prints { return none }
 
   earlier = placed.list()
   var ways_out = earlier.flat_map(at => exits_at(stops, at))
-  for fact in stop.screen.needs {
+  for fact in needs {
     sources = earlier.filter(at => stops[at].screen.collects.has(fact))
     who = get_past(ways_out, stops.size, stop.conditions, sources.map(at => stops[at].conditions))
       else continue

@@ -1,6 +1,7 @@
 // The two rules about order, checked for every route and not only for the sample travelers.
 part rules_lemmas
 
+import ./asking { is_decided_at }
 import ./exits { Exit, are_exits, get_past, leaves_before }
 import ./flow { Stop, shown }
 import ./kiosk { Condition, Screen, meets_all }
@@ -30,6 +31,12 @@ pub spec fn keeps_rules(route: [Screen], traits: [Text]) -> Bool {
   has_facts_ready(visited(route, traits)) and wastes_no_printout(visited(route, traits), traits)
 }
 
+// That, and the facts that the stops need for their branches.
+pub spec fn is_sound_for(stops: [Stop], traits: [Text]) -> Bool {
+  keeps_rules(shown(stops, traits), traits)
+    and every at in 0..stops.size { is_decided_at(stops, at, traits) }
+}
+
 // The harm that the second rule is for: nobody gets a printout and is then sent to a desk.
 pub proof fn no_printout_is_wasted(route: [Screen], traits: [Text]) {
   require keeps_rules(route, traits), any screen in route { rejects(screen, traits) }
@@ -55,8 +62,8 @@ pub spec fn is_accurate(stops: [Stop], problem: Problem) -> Bool {
 // It would happen to this traveler, going by the branches alone.
 pub spec fn is_at_risk(stops: [Stop], at: Int, fault: Fault, traits: [Text]) -> Bool {
   0 <= at < stops.size and meets_all(stops[at].conditions, traits) and match fault {
-    :missing_fact(fact) =>
-      stops[at].screen.needs.has(fact) and not is_collected(stops[..at], fact, traits)
+    :missing_fact(fact) => (stops[at].screen.needs.has(fact) or stops[at].branch_needs.has(fact))
+      and not is_collected(stops[..at], fact, traits)
     :printed_before(check) => stops[at].screen.prints
       and at < check < stops.size
       and meets_all(stops[check].conditions, traits)
@@ -72,12 +79,14 @@ pub spec fn happens(stops: [Stop], at: Int, fault: Fault, traits: [Text]) -> Boo
 
 pub spec fn is_flagged_if_broken(stops: [Stop], at: Int, problems: [Problem]) -> Bool {
   (any problem in problems { problem.stop == at }) or every traits: List<Text> {
-    is_ready_at(stops, at, traits) and is_safe_at(stops, at, traits)
+    is_ready_at(stops, at, traits)
+      and is_decided_at(stops, at, traits)
+      and is_safe_at(stops, at, traits)
   }
 }
 
 pub fn find_problems(stops: [Stop]) -> List<Problem> {
-  claim result.is_empty() == every traits: List<Text> { keeps_rules(shown(stops, traits), traits) }
+  claim result.is_empty() == every traits: List<Text> { is_sound_for(stops, traits) }
   claim every problem in result { is_accurate(stops, problem) }
 
   // Each stop where some route breaks a rule has a problem of its own.
@@ -93,16 +102,16 @@ pub fn find_problems(stops: [Stop]) -> List<Problem> {
   }
 
   prove if problems.is_empty() {
-    every traits: List<Text> { keeps_rules(shown(stops, traits), traits) }
+    every traits: List<Text> { is_sound_for(stops, traits) }
   } by {
-    prove every traits: List<Text> { keeps_rules(shown(stops, traits), traits) } by {
+    prove every traits: List<Text> { is_sound_for(stops, traits) } by {
       ready_at_each_stop(stops, traits)
       safe_at_each_stop(stops, traits)
     }
   }
 
   prove if not problems.is_empty() {
-    any traits: List<Text> { not keeps_rules(shown(stops, traits), traits) }
+    any traits: List<Text> { not is_sound_for(stops, traits) }
   } by {
     breaks_a_rule(stops, problems[0])
   }
@@ -114,13 +123,24 @@ fn missing_facts(stops: [Stop], ways_out: [Exit], at: Size) -> List<Problem> {
   require at < stops.size
   proved require are_exits(ways_out, stops)
   claim if result.is_empty() {
-    every traits: List<Text> { is_ready_at(stops, at, traits) }
+    every traits: List<Text> {
+      is_ready_at(stops, at, traits) and is_decided_at(stops, at, traits)
+    }
   }
 
   claim every problem in result { is_accurate(stops, problem) and problem.stop == at }
 
   var problems = List<Problem>()
-  for fact in stops[at].screen.needs {
+  needs = stops[at].needs()
+  for done, fact in needs {
+    invariant if problems.is_empty() {
+      every traits: List<Text> {
+        if reaches(stops, at, traits) {
+          every met in needs[..done] { is_collected(stops[..at], met, traits) }
+        }
+      }
+    }
+
     if arrives_without(stops, ways_out, at, fact) is some(who) {
       problems.push(Problem { stop: at, fault: :missing_fact(fact), who })
     }

@@ -1,7 +1,7 @@
 // The rules restated for one stop at a time, which is how they're checked.
 part of rules
 
-spec fn is_collected(stops: [Stop], fact: Text, traits: [Text]) -> Bool {
+pub spec fn is_collected(stops: [Stop], fact: Text, traits: [Text]) -> Bool {
   any stop in stops {
     meets_all(stop.conditions, traits) and stop.screen.collects.has(fact)
   }
@@ -74,12 +74,10 @@ proof fn safe_at_each_stop(stops: [Stop], traits: [Text]) {
 
 proof fn breaks_a_rule(stops: [Stop], problem: Problem) {
   require is_accurate(stops, problem)
-  claim any traits: List<Text> { not keeps_rules(shown(stops, traits), traits) }
+  claim any traits: List<Text> { not is_sound_for(stops, traits) }
 
   prove every traits: List<Text> {
-    if happens(stops, problem.stop, problem.fault, traits) {
-      not keeps_rules(shown(stops, traits), traits)
-    }
+    if happens(stops, problem.stop, problem.fault, traits) { not is_sound_for(stops, traits) }
   } by {
     ready_at_each_stop(stops, traits)
     safe_at_each_stop(stops, traits)

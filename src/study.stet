@@ -93,6 +93,13 @@ pub fn Study.new(screens: [Screen], travelers: [Traveler], steps: [Step]) -> Stu
     lines[..at].count(line => line.entry is :screen(_)) == screen_rows(outline_rows[..at]).size
   }
 
+  prove every traits: List<Text> {
+    rules.is_sound_for(stops, traits)
+      == (keeps_rules(route(screens, steps, traits), traits) and asks_first(screens, steps, traits))
+  } by {
+    asking.decided_at_each_stop(stops, screens, screen_rows(outline_rows), traits)
+  }
+
   results = report.run(stops, travelers)
   Study {
     lines,

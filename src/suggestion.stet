@@ -51,7 +51,7 @@ pub fn suggest(screens: [Screen], travelers: [Traveler], steps: [Step]) -> Findi
   nested = nest(order.map(line => original.stops[line]))
   suggested = Study.new(screens, travelers, nested)
   if not suggested.problems.is_empty() { panic("the search keeps the rules") }
-  prove suggested.stops == order.map(line => original.stops[line])
+  proof flow.shown_alike(suggested.stops, order.map(line => original.stops[line]))
   prove every traits: List<Text> {
     ends_alike(shown(suggested.stops, traits), shown(original.stops, traits), traits)
   } by {
