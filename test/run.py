@@ -3,7 +3,7 @@
 larger than a real kiosk's."""
 import json, os, signal
 
-from driving import launch, play, read_to_end, wait_for
+from driving import countries_plan, launch, play, read_to_end, wait_for
 
 LARGEST = 2**32 - 1
 
@@ -87,6 +87,17 @@ for count, outlook in [(16, "No order is quicker."), (200, "A quicker order may 
     waits = play(["unordered.json"], [("", "Long ✓ valid"), ("s", outlook)])
     assert waits[1] < 2, f"a suggestion for {count} screens took {waits[1]:.1f} s"
     assert json.load(open("unordered.json"))["arrangements"][1]["name"] == "Long reordered"
+
+for countries, count, change, limit in [(80, 200, "16.1 s → 15.3 s", 2), (100, 250, "16.5 s → 15.4 s", 5)]:
+    plan = countries_plan(countries, count)
+    with open("countries.json", "w") as file:
+        json.dump(plan, file)
+    waits = play(["countries.json"], [("", "A ✓ valid"), ("s", f"Average {change}. A quicker order may exist.")])
+    assert waits[1] < limit, f"a suggestion for {countries} countries took {waits[1]:.1f} s"
+    steps = plan["arrangements"][0]["steps"]
+    scans, rest = steps[:countries + 1], steps[countries + 1:]
+    expected = scans + rest[::4] + [step for n, step in enumerate(rest) if n % 4]
+    assert json.load(open("countries.json"))["arrangements"][1]["steps"] == expected
 
 # Of 1,000 screens, a quarter are checks. Those that print collect nothing that another needs.
 printing = unordered_plan(1000)
