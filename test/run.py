@@ -1,9 +1,9 @@
 #!/usr/bin/env python3
 """Types into the built program on a terminal of its own: on the sample, and on plans that are far
 larger than a real kiosk's."""
-import json, os, signal
+import json, os, random, signal
 
-from driving import countries_plan, launch, play, read_to_end, wait_for
+from driving import branch, countries_plan, launch, play, read_to_end, wait_for
 
 LARGEST = 2**32 - 1
 
@@ -57,6 +57,34 @@ def unordered_plan(count):
     return {"screens": screens, "travelers": travelers, "arrangements": [{"name": "Long", "steps": steps}]}
 
 
+def varied_countries(seed):
+    """Some plan of 60 countries. Its first screen keeps everyone waiting, so there's a quicker order."""
+    draw, plan = random.Random(seed), countries_plan(60, 160)
+    welcome, steps = {"name": "Welcome", "seconds": 100}, plan["arrangements"][0]["steps"]
+
+    def sometimes():
+        return draw.random() < 0.5
+
+    if sometimes():
+        for screen in plan["screens"]:
+            screen["seconds"] = draw.randint(1, 30)
+        for traveler in plan["travelers"]:
+            traveler["weight"] = draw.randint(1, 30)
+    if sometimes():
+        steps[61:] = [branch({"lacks": f"x{draw.randrange(10)}"}, step) for step in steps[61:]]
+    if sometimes():
+        draw.shuffle(steps)
+    if sometimes():
+        plan["screens"].append({"name": "Country?", "seconds": 3, "collects": [f"c{n}" for n in range(60)]})
+        steps.insert(0, {"screen": "Country?"})
+    if sometimes():
+        steps[:] = [branch({"lacks": "local"}, *steps)]
+
+    plan["screens"].append(welcome)
+    steps.insert(0, {"screen": "Welcome"})
+    return plan
+
+
 play(["plan.json", "--sample"], [
     ("", "Average 137.7 s"),
     ("Jx", "it breaks a rule"),
@@ -98,6 +126,13 @@ for countries, count, change, limit in [(80, 200, "16.1 s → 15.3 s", 2), (100,
     scans, rest = steps[:countries + 1], steps[countries + 1:]
     expected = scans + rest[::4] + [step for n, step in enumerate(rest) if n % 4]
     assert json.load(open("countries.json"))["arrangements"][1]["steps"] == expected
+
+times = []
+for seed in range(12):
+    with open("countries.json", "w") as file:
+        json.dump(varied_countries(seed), file)
+    times.append(play(["countries.json"], [("", "Outline"), ("s", "A reordered ✓ valid")])[1])
+assert max(times) < 2, f"suggestions for 60 countries took {[round(time, 1) for time in times]} s"
 
 # Of 1,000 screens, a quarter are checks. Those that print collect nothing that another needs.
 printing = unordered_plan(1000)
