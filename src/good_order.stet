@@ -77,12 +77,13 @@ fn time_of(stops: [Stop], leavers: [Leaver], lines: [Size]) -> i128 {
 // Places lines until all the leavers have left. Some order of the lines has to be valid.
 fn checks_forward(stops: [Stop], leavers: [Leaver], before: BitSet, lines: [Size]) -> List<Size> {
   var placed = copy before, found = List<Size>()
+  twins = precedence.find_twins(stops)
   loop {
     left = lines.filter(line => not placed.has(line))
     still_here = leaving_among(leavers, placed, left)
     if still_here.is_empty() { return found }
     costs = List.filled_by(stops.size, line => time_of(stops, still_here, [line]))
-    paths = find_paths(stops, costs, placed, left)
+    paths = find_paths(stops, twins, costs, placed, left)
       .filter(path => still_here.any(leaver => leaver.leaves_at.has(path.goal)))
     best = paths.min_by(path => F64(path.cost) / F64(weight_leaving(still_here, path.lines)))
       else panic("there's a path to each leaver's check")
@@ -101,21 +102,34 @@ data Path { goal: Size, lines: List<Size>, cost: i128 }
 
 // Finds a cheap path to each line. As in Dijkstra's algorithm, the cheapest are settled first, and
 // the others are built from those.
-fn find_paths(stops: [Stop], costs: [i128], before: BitSet, lines: [Size]) -> List<Path> {
+fn find_paths(
+  stops: [Stop],
+  twins: [Size],
+  costs: [i128],
+  before: BitSet,
+  lines: [Size],
+) -> List<Path> {
   var progress = Progress.new(before), waiting = copy lines
   var open = List<Path>(), settled = List<Path>()
   loop {
-    ready = waiting.filter(line => progress.allows(stops, line))
+    ready = waiting.filter(line => progress.allows(stops, twins[line]))
     waiting.retain(line => not ready.has(line))
-    open.append(ready.map(line => path_to(line, stops, costs, before, settled)))
+    var approaches = Map<Size, List<Size>>()
+    for goal in ready {
+      path = approaches.get_or_insert_by(twins[goal], () => approach(goal, stops, before, settled))
+        + [goal]
+      open.push(Path { goal, cost: path.sum(line => costs[line]), lines: path })
+    }
+
     cheapest = open.remove(open.find_min_by(path => path.cost) else return settled)
     progress.place(cheapest.goal)
     settled.push(cheapest)
   }
 }
 
-// The goal has to be allowed after all of the settled ones.
-fn path_to(goal: Size, stops: [Stop], costs: [i128], before: BitSet, settled: [Path]) -> Path {
+// The lines of a path that come before its goal, which has to be allowed after all the settled
+// ones.
+fn approach(goal: Size, stops: [Stop], before: BitSet, settled: [Path]) -> List<Size> {
   var placed = copy before, lines = List<Size>()
   while obstacle(stops, placed, goal) is some(helpers) {
     helper = settled.first_where(path => helpers.has(path.goal)) else panic("the goal is allowed")
@@ -124,8 +138,7 @@ fn path_to(goal: Size, stops: [Stop], costs: [i128], before: BitSet, settled: [P
     }
   }
 
-  lines.push(goal)
-  Path { goal, lines, cost: lines.sum(line => costs[line]) }
+  lines
 }
 
 // The runs overlap, so a line that has come too far forward is carried all the way back.

@@ -6,7 +6,7 @@
 import bitset { BitSet }
 import ./exits { Exit, fewest_traits, get_past }
 import ./flow { Stop }
-import ./kiosk { meets_all }
+import ./kiosk { Condition, meets_all }
 
 // Returns none if the line may come next. Otherwise some traveler would be harmed, and it returns
 // the lines that would spare them. None of those is placed, and one of them has to come first.
@@ -39,6 +39,16 @@ pub fn obstacle(stops: [Stop], placed: BitSet, line: Size) -> BitSet? {
   }
 
   none
+}
+
+// For each line, the first that always has the same obstacle, so that one search does for both.
+pub fn find_twins(stops: [Stop]) -> List<Size> {
+  var first = Map<(List<Text>, List<Condition>), Size>()
+  List.filled_by(stops.size, line => if stops[line].screen.prints {
+    line
+  } else {
+    first.get_or_insert((stops[line].needs(), copy stops[line].conditions), line)
+  })
 }
 
 fn exits_at(stops: [Stop], at: Size) -> List<Exit> {

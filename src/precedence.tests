@@ -57,3 +57,12 @@ test "every valid order has one of an obstacle's lines first" (seed: u32, choice
     }
   }
 }
+
+test "a line has the same obstacle as its twin, whatever is placed" (seed: u32, choice: u16) {
+  built = scrambled(seed, 16)
+  stops = flow.lay_out(built.screens, built.steps)
+  placed = BitSet.of(range_of(16).filter(line => ((choice >> line) & 1) == 1))
+  for line, twin in find_twins(stops) {
+    expect obstacle(stops, placed, line)?.list() == obstacle(stops, placed, twin)?.list()
+  }
+}

@@ -32,7 +32,36 @@ pub fn avoid(known: [Condition], nests: [Nest]) -> List<Condition>? {
     }
   }
 
-  if explore(known, nests) is :way_past(found) { found } else { none }
+  // A nest's last condition leaves no choice. There may be one for each branch that collects a
+  // fact, so they're decided here, where each costs far less than a step of `explore`.
+  var decided = Set.of(known), open = nests.filter(nest => not rules_out(known, nest))
+  while open.find_where(nest => not leaves_a_choice(decided, nest)) is some(at) {
+    invariant every condition in decided { not decided.has(condition.opposite()) }
+    invariant every condition in known { decided.has(condition) }
+    invariant every nest in open { nests.has(nest) }
+    invariant every nest in nests {
+      open.has(nest) or any condition in nest { decided.has(condition.opposite()) }
+    }
+
+    // Whoever keeps out of every nest meets all that's been decided.
+    invariant every traits: List<Text> {
+      if meets_all(known, traits) and not any nest in nests { meets_all(nest, traits) } {
+        every condition in decided { condition.is_met(traits) }
+      }
+    }
+
+    forced = try open[at].first_where(condition => not decided.has(condition))
+    decided.add(forced.opposite())
+    _ = open.remove(at)
+  }
+
+  if explore(decided.keys(), open) is :way_past(found) { found } else { none }
+}
+
+// At least two of its conditions aren't known to be met.
+fn leaves_a_choice(decided: Set<Condition>, nest: Nest) -> Bool {
+  nest.find_last_where(condition => not decided.has(condition)) is some(last)
+    and nest[..last].any(condition => not decided.has(condition))
 }
 
 // A dead end has those of the known conditions that lead to it.
