@@ -1,9 +1,5 @@
 # Notes
 
-## Open questions
-- Should a printout go to the end of a suggestion even past a pin, or past a screen that relies on a fact that it collects? The ticket says that printouts go at the end, but there that would break rule 14, which it doesn't name. So rule 14 wins, and the printout goes only as far down as it can.
-- When a screen's need holds a printout back, should the printouts above it go on to the end? They'd have to change their order, which the ticket says they keep. So they stay above it.
-
 ## Rules that must always hold
 1. In an exported flow, a screen relies on a fact only if every route to it collects that fact first.
 2. In an exported flow, nothing is printed ahead of a check that could still turn the traveler away.
@@ -46,7 +42,7 @@
 - A suggestion keeps each screen line under branches with the same conditions, nested in the same order. Neighboring lines share their branches from the outermost inward, as far as those agree, and empty branches are left out.
 - A suggestion is made whenever some order keeps the rules and the pins, unless the original is valid and nothing quicker is found, wherever its printouts are. One from a flagged arrangement may be slower than it.
 - With up to 16 screen lines, pinned ones included, a suggestion is the quickest such order. Among equals, at the first place where two differ, a check beats any other screen, and otherwise the line that was earlier wins. If the travelers have no weight, all orders are equal. The printouts are moved down after that choice.
-- A printout is a screen line that prints and isn't a check. In a suggestion of any length, the printouts keep their order among themselves, as do the other lines, and each printout is as far down as that, the pins and the rules allow. So a pinned one stays in place, and one that collects a fact is held back only if some route would otherwise lack it.
+- A printout is a screen line that prints and isn't a check. In a suggestion of any length, the printouts keep their order among themselves, as do the other lines, and each printout is as far down as that, the pins and the rules allow. So a pinned one stays in place, and one that collects a fact is held back only if some route would otherwise lack it. The printouts above it then stay above it.
 - A suggestion goes just after its original, and becomes current. Its name is the original's with " reordered", or else " reordered 2" and so on. A name that differs only in case counts as taken.
 - Deleting a branch deletes what's under it. Undo goes back to the start of the session.
 - Branches nest up to 127 deep, which is as much as the file can hold.

@@ -35,7 +35,12 @@ A **suggestion** has the current arrangement's screen lines in a new order, each
 
 A suggestion puts its **printouts**, the lines that print and aren't checks, at the end, since travelers walk off once they have one. That costs nobody any time. Two things stop a printout sooner: it doesn't cross a pin or move if it's pinned, and it stays above a screen that would otherwise lack a fact that it collects. The printouts keep the order that the search gave them, so those above it stay above it. Printing earlier isn't flagged, and s adds nothing for that alone.
 
-The plan is a JSON file, in the form of src/sample.json, where a pinned line has `"pinned"` in place of `"screen"`. If it's still unsaved when the program ends, by q, a signal or a closed terminal, it's *rescued* to a new file in the working folder, named after its own: plan.json.unsaved, or if that's taken, plan.json.unsaved2 and so on. The program says which, and you can open that file like any plan. The plan is printed only if that fails too. A known bug: if the program stays busy for 5 s after a signal or a closed terminal, as in a long suggestion, the unsaved edits are lost (see REVIEWS.md).
+The plan is a JSON file, in the form of src/sample.json, where a pinned line has `"pinned"` in place of `"screen"`. If it's still unsaved when the program ends, by q, Ctrl-C, a signal or a closed terminal, it's *rescued* to a new file in the working folder, named after its own: plan.json.unsaved, or if that's taken, plan.json.unsaved2 and so on. The program says which, and you can open that file like any plan. The plan is printed only if that fails too.
+
+Every edit that has been carried out is saved or rescued, even if the program is busy or the terminal has stopped taking output. A signal or a closed terminal drops the work in hand, and any keys that are waiting. These endings can still lose the edits since the last save, which is usually a quarter of a second ago unless "Not saved" is up or a colleague's save is stuck:
+- A forced kill (SIGKILL), a crash or a signal that stands for one (such as SIGABRT), running out of memory, or a power cut.
+- Any ending when neither the plan's file nor the working folder can be written, if the plan can't be printed either, as when the terminal is closed or stalled, or the program stays busy.
+- A signal or a closed terminal while the disk isn't answering, since the program may give up after 30 s.
 
 ## What's proved
 These hold for any outline and any mix of traits, and not only for the sample travelers. They're about calls that finish, and don't rule out a panic.
@@ -64,7 +69,7 @@ These proofs stop at the figures. That each one is drawn in the right row and co
 
 **Suggestions**
 - A suggestion has just the original's screen lines, each with its pin and under the same branches. So whoever finished still finishes, having visited the same screens as often, and whoever went to a desk still does.
-- It keeps both rules, and no line crosses a pin.
+- It keeps both rules, with the needs that asked traits add, and no line crosses a pin.
 - If the original is valid, the suggestion has a lower average time, before rounding. A flagged arrangement is never left as it is on the grounds that nothing is quicker.
 - Printouts are moved down after the search has chosen an order. If that order is valid, the move changes nobody's time, or which check sends them to a desk. The printouts stay in the search's order among themselves, which may not be the original's, and so do the other lines.
 
@@ -76,12 +81,12 @@ The search itself isn't proved. The first two rules hold because its order is ch
 
 **Moving and saving**
 - A move loses and duplicates no line. The line arrives with all that's under it, and the others keep their order, their branches and their pins. Which line a key moves, and where to, are only tested.
-- An edit, an undo or a redo that changes the plan leaves it due to be saved, and a save that fails leaves it due.
-- Only a save, a rescue and an export write files. A save or a rescue writes the plan as it is now.
+- A changed plan that's handed to the saver is due to be saved, unless the program is already ending. The saver marks a version as saved only after writing it, and an edit that came meanwhile stays due.
+- Only a save, a rescue and an export write files. The last save or the rescue writes the last plan that was handed over.
 - A save doesn't overwrite a colleague's change until you press W. What's proved is that it asks to replace only the contents that this program last read, wrote or tried to write. Comparing them is the library's job, and that can miss a write that another kind of program makes at the same instant.
 - If the last save fails, the plan is rescued, by a library call that refuses a name that's taken. Something is printed in its place only if the rescue fails too.
 
-These proofs don't show that a save is ever started. That one follows each edit and each way of ending is only tested, and ending during a long suggestion is known to skip it. It's also only tested that a saved, rescued or printed plan opens with all your edits, and that a rescue file gets the right name.
+These proofs don't show that a save is ever started. That each edit is handed over, and that a save follows it and each way of ending, are only tested. It's also only tested that a saved, rescued or printed plan opens with all your edits, and that a rescue file gets the right name.
 
 ## What's only tested
 - Against a plain model, on generated plans whose screens need, collect and turn away several things each: where a move lands; adding, deleting, pinning and changing lines; the marks and figures in the Outline, Travelers and Compare tabs and in the export's table; and each row's warnings.
@@ -90,13 +95,14 @@ These proofs don't show that a save is ever started. That one follows each edit 
 - On generated plans and keys: that a plan reads back as it was saved, that no key crashes it, and that undo leads back to the start.
 - On generated groups of branches: that traits which have nothing to do with each other don't multiply the time that the check of facts takes.
 - On a simulated machine: saving, with crashes, a full disk, retries and two people at once; rescuing a plan after each way of ending an idle program, with disk failures and two rescues at once, and printing one that can't be rescued; and writing the export, but never to the plan's path.
+- On the built program: ending it while it's idle, busy, already ending or on a stalled terminal, with a conflict, a colleague's stuck save or neither; and how long suggestions take.
 - By examples: the forms, the wording, and the rest of what the terminal shows.
 
 Names, and that each screen in an outline is listed, are checked at run time, on each load and edit. The runtime lets the program write only the plan, the export, and names in the working folder that have .unsaved in them, as package.stet says.
 
-Moving a line takes under 0.1 s in a typical outline of 1,000 screens with 200 travelers. The check of the rules is exact, and no key works while it runs. It can take over half a second if hundreds of checks turn away the same traits that the branches ask about, and about 3 s if 500 screens need a fact that's collected under each of 100 traits. An outline that's contrived to tangle dozens of traits can make it far slower.
+Moving a line takes under 0.1 s in a typical outline of 1,000 screens with 200 travelers. The check of the rules is exact, and no key works while it runs. It can take over half a second if hundreds of checks turn away the same traits that the branches ask about. An outline that's contrived to tangle dozens of traits can make it far slower.
 
-A suggestion for 200 screens typically takes under 0.1 s with 40 checks, and under 1 s if nearly all are checks. For 1,000 screens with 200 checks it takes about 3 s. If many screens need a fact that's collected under each of dozens of traits, it can take minutes (see REVIEWS.md). No key works meanwhile.
+A suggestion for 200 screens typically takes under 0.1 s with 40 checks, and under 1 s if nearly all are checks. For 1,000 screens with 200 checks it takes about 3 s. With a fact that's collected under each of 100 traits, 250 or 500 screens take under 1 s. That grows if the checks that need the fact differ in their branches or their other needs, by about 0.25 s for each kind. No key works meanwhile.
 
 ## Where things are
 | In src/ | What it has |
@@ -113,5 +119,6 @@ A suggestion for 200 screens typically takes under 0.1 s with 40 checks, and und
 | rules_lemmas, export_spec, suggestion_spec, printouts_spec | What only the proofs use: the rules for one screen at a time, the text of an export's flow, what a suggestion has to be, and why printing later costs no time |
 | app, edits, forms | The state of the interface, and what the user can do to it |
 | view, the four tabs, dialogs, help, widgets | The terminal and its keys |
-| main, plan_file | Starting, saving, rescuing and writing the export |
+| main | Starting, ending and writing the export |
+| saver, handover, plan_file | Saving and rescuing on a thread of its own, what that and the view tell each other, and the files |
 | model.tests, order_model.tests | Generated kiosks, and the plain models that the tests compare with |
