@@ -84,7 +84,7 @@ The search itself isn't proved. The first two rules hold because its order is ch
 - A changed plan that's handed to the saver is due to be saved, unless the program is already ending. The saver marks a version as saved only after writing it, and an edit that came meanwhile stays due.
 - Only a save, a rescue and an export write files. The last save or the rescue writes the last plan that was handed over.
 - A save doesn't overwrite a colleague's change until you press W. What's proved is that it asks to replace only the contents that this program last read, wrote or tried to write. Comparing them is the library's job, and that can miss a write that another kind of program makes at the same instant.
-- If the last save fails, the plan is rescued, by a library call that refuses a name that's taken. Something is printed in its place only if the rescue fails too.
+- If the last save fails, the plan is rescued, by a library call that refuses a name that's taken. It's left to be printed only if the rescue fails too.
 
 These proofs don't show that a save is ever started. That each edit is handed over, and that a save follows it and each way of ending, are only tested. It's also only tested that a saved, rescued or printed plan opens with all your edits, and that a rescue file gets the right name.
 

@@ -5,7 +5,7 @@ import ./outline { Row, Step, rows }
 import ./rules { is_collected }
 import ./trip { reaches, rejects }
 
-// A fact is in the result if a branch on a trait of that name has to wait for it.
+// The facts that a branch on a trait of the same name would have to wait for.
 pub fn asked_traits(stops: [Stop]) -> Set<Text> {
   claim every name: Text {
     result.has(name) == any stop in stops {

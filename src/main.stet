@@ -168,6 +168,9 @@ fn run_on_screen(state: App, file: PlanFile, options: Options) {
 }
 
 fn main() -> u8 {
+  // The user hears of a plan that wasn't saved.
+  claim after plan_file.open(_) returned _ { saver.Fate.announce called }
+
   options = cli.read<Options>("kioskflow") catch e { return cli.report(e) }
   (file, found) = plan_file.open(options.file.path()) catch e {
     return io.report(1, "kioskflow: can't open the plan: {system.unquoted_line(e.reason)}")

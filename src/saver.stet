@@ -40,6 +40,7 @@ fn save(edit file: PlanFile, path: Path, version: Frozen<Plan>) {
     any PlanFile.save(_, _, written) returned _ { written == version.value }
   }
 
+  claim if fails { Handover.confirm never called }
   claim before PlanFile.allow_overwrite(_, _) { last Handover.take_overwrite returned true }
 
   if Handover.take_overwrite() { file.allow_overwrite(path) }
