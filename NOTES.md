@@ -1,24 +1,14 @@
 # Notes
 
 ## Rules that must always hold
-1. In an exported flow, a screen relies on a fact only if every route to it collects that fact first.
-2. In an exported flow, nothing is printed ahead of a check that could still turn the traveler away.
-3. An arrangement is flagged, and its export refused, exactly when some mix of traits reaches a screen without a fact that it needs, or gets a printout and is turned away later.
-4. Each traveler's time is exactly the sum of the screens they visit, and they visit nothing after being sent to a desk.
-5. Travelers count in an average by how common they are.
-6. Moving a line never loses or duplicates one, or changes the order or the branches of those that aren't moved with it.
-7. Nobody's work is lost unannounced: not ours when a save fails, and not a colleague's when we save.
-8. An exported flow lists the outline that was checked: the same screens, in the same order, under the same branches.
-9. A line's Seen is the share of travelers, by weight, who visit it, and a traveler's last Clock is their time.
-10. A trait gets a warning exactly when it's unmatched: a listed check, or a branch in any arrangement, names it and no traveler has it, or a traveler has it and no such check or branch names it.
-11. A rescued plan opens with all our edits, and never replaces a file.
-12. The program writes only the plan, the export and rescue files.
-13. A suggestion changes only the order. With any mix of traits, whoever finished still finishes, having visited the same screens as often, and whoever went to a desk still does.
-14. A suggestion keeps both rules of order, and no line crosses a pin.
-15. A suggestion from a valid arrangement has a lower average time, before rounding.
-16. Printing later costs nobody any time. Each traveler spends exactly as long in a suggestion as before its printouts were moved down, and ends the same way.
-17. When the program ends by q, Ctrl-C, a signal that it can catch or a closed terminal, every edit that was carried out is in the plan or in a rescue file, so long as one can be written.
-18. In an exported flow or a suggestion, nobody visits a screen under a branch on an asked trait before they've been asked. In rules 1, 3 and 14, such a screen needs that fact.
+1. **Order.** An arrangement is flagged, and its export refused, exactly when a traveler with some mix of traits would reach a screen before a fact that it needs was collected, or would get a printout and be turned away later. A screen under a branch on an asked trait needs that fact.
+2. **Figures.** A traveler's time is exactly the sum of the screens they visit, and they visit nothing after being sent to a desk. Their last Clock is that time. Travelers count by their weight, in an average and in a line's Seen, which is the share who visit it.
+3. **Moves.** Moving a line never loses or duplicates one, or changes the order or the branches of those that aren't moved with it.
+4. **Exports.** An exported flow lists the outline that was checked: the same screens, in the same order, under the same branches.
+5. **Warnings.** A trait gets a warning exactly when it's unmatched: a listed check, or a branch in any arrangement, names it and no traveler has it, or a traveler has it and no such check or branch names it.
+6. **Suggestions.** A suggestion changes only the order, keeps rule 1, and takes no line across a pin. With any mix of traits, whoever finished still finishes, having visited the same screens as often, and whoever went to a desk still does. If the original is valid, the suggestion has a lower average time, before rounding. Moving its printouts down changes nobody's time or ending.
+7. **Lost work.** Nobody's work is lost unannounced: not ours when a save fails, and not a colleague's when we save. When the program ends by q, Ctrl-C, a signal that it can catch or a closed terminal, every edit that was carried out is in the plan or in a rescue file, so long as one can be written. A rescue file opens with all those edits, and never replaces a file.
+8. **Files.** The program writes only the plan, the export and rescue files.
 
 ## Other rules
 - A route is what a traveler with any mix of traits really visits, whether or not a sample traveler has that mix. A trait keeps one answer along it. It ends at the first check that turns them away, and that check still needs its facts. A line that no route visits is never flagged.
