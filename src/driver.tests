@@ -5,6 +5,7 @@ import ./app { App }
 import ./plan { Plan }
 import ./view
 
+pub const up = "\x1b[A"
 pub const down = "\x1b[B"
 pub const escape = "\x1b"
 pub const clear_field = "\x15"

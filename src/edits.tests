@@ -1,4 +1,4 @@
-import ./driver { after_keys, clear_field, down, escape, picture }
+import ./driver { after_keys, clear_field, down, escape, picture, up }
 import ./fixtures { if_has, pinned, step }
 import ./kiosk { Screen, Traveler }
 import ./plan { Plan }
@@ -33,6 +33,18 @@ test "undo goes back to where the change was, and redo makes it again" {
   expect undone.cursor.arrangement == 0 and undone.cursor.line == 6
   expect after_keys("JJuuUU").plan == after_keys("JJ").plan
   expect picture(after_keys("JudU")).contains("nothing to redo")
+}
+
+test "a branch is deleted with all that's under it, and one u brings it back" {
+  to_bags = down.repeat(6)
+  expect picture(after_keys(to_bags))
+    .contains("Only travelers with bags see the steps under this branch.")
+
+  deleted = picture(after_keys(to_bags + "d"))
+  expect deleted.ends_with("\nRemoved the branch and all that was under it. Press u to undo.")
+  expect not deleted.contains("Count bags") and not deleted.contains("Average 137.7 s")
+  expect picture(after_keys(to_bags + "du")).contains("Average 137.7 s")
+  expect picture(after_keys(to_bags + "duu")).ends_with("\nThere's nothing to undo.")
 }
 
 test "an outline can be emptied" {
@@ -96,6 +108,15 @@ test "arrangements are copied, added and renamed, and the last can't be deleted"
   expect after_keys("4aNew\r").study().lines.is_empty()
   expect after_keys("4e!\r").arrangement().name == "Today!"
   expect picture(after_keys("4ddd")).contains("A plan needs at least one arrangement.")
+}
+
+test "a second copy is refused until it has a name of its own" {
+  copy_twice = "4c\r{up}c\r"
+  refused = after_keys(copy_twice)
+  expect refused.form is not none
+  expect picture(refused).contains(`The arrangement "Today copy" is listed twice.`)
+  expect after_keys(copy_twice + "2\r").plan.arrangements.map(arrangement => arrangement.name)
+    == ["Today", "Today copy2", "Today copy", "Checks first", "Pass first"]
 }
 
 test "a plan is built from nothing, in the outline" {

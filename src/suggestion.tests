@@ -1,7 +1,7 @@
 import ./app { App }
-import ./driver { after_keys, down, picture }
+import ./driver { after_keys, down, picture, up }
 import ./export
-import ./fixtures { if_has, if_lacks, pinned, step }
+import ./fixtures { bags_and_pets, if_has, if_lacks, pinned, step }
 import ./flow
 import ./model { Kiosk, Stroke, TravelerSketch }
 import ./order_model {
@@ -161,7 +161,7 @@ test "s mends a flagged arrangement, unless a pin is in the way" {
     ].join(" ")
   expect after_keys(unnest + "su").plan == after_keys(unnest).plan
 
-  blocked = after_keys(unnest + "\x1b[A".repeat(6) + "ps")
+  blocked = after_keys(unnest + up.repeat(6) + "ps")
   expect picture(blocked).contains("Print boarding pass… · pinned")
   expect said(blocked) == "No order keeps the rules and the pins." and names(blocked).size == 3
 }
@@ -411,4 +411,39 @@ test "a screen's needs are shown and exported as they were typed" {
   expect picture(state).contains("Cabin rules: needs and collects nothing")
   document = export.document(state.plan, state.arrangement()) else panic("it's valid")
   expect document.contains("**Cabin rules** (0:06): needs and collects nothing")
+}
+
+const bag_directions = if_has("bags", [step("Bag directions")])
+
+test "a screen's own needs are listed first, and then its branches' from the outermost inward" {
+  pay = if_has("pet", [if_lacks("bags", [step("Pay")])])
+  state = after_keys("n", bags_and_pets([pay, step("Any bags?"), step("Any pets?")]))
+  expected = ["seat", "pet", "bags"].map(
+    fact => "Travelers with pet and without bags reach Pay before any screen collects {fact}."
+  )
+  expect state.line()?.entry == :screen("Pay") and problems(state) == expected
+  expect picture(state, (120, 30)).contains(expected.map(problem => "✗ {problem}").join("\n"))
+}
+
+test "a question that only some travelers get can't decide a branch for the others" {
+  start = bags_and_pets([if_has("pet", [step("Any bags?")]), bag_directions])
+  state = after_keys("s", start)
+  expect problems(state)
+    == ["Travelers with bags and without pet reach Bag directions before any screen collects bags."]
+  expect said(state) == "No order keeps the rules." and state.plan.value == start
+}
+
+test "a printout stays above the branch that it decides" {
+  start = bags_and_pets([
+    step("Bag form"),
+    step("Welcome"),
+    bag_directions,
+    step("Survey"),
+    step("Check pet"),
+  ])
+  expect problems(after_keys("", start)).size == 1
+  state = after_keys("s", start)
+  expect sketch(state.arrangement().steps)
+    == "Check pet, Welcome, Bag form, with bags (Bag directions), Survey"
+  expect said(state) == "Average 19.8 s → 18.2 s. No order is quicker."
 }

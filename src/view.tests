@@ -1,4 +1,5 @@
-import ./driver { after_keys, down, escape, picture, render }
+import ./driver { after_keys, down, escape, picture, render, up }
+import ./fixtures { bags_and_pets, step }
 import ./kiosk { Traveler }
 import ./model { Kiosk, Stroke, TravelerSketch }
 import ./plan { Plan }
@@ -10,6 +11,11 @@ test "the outline shows each screen's time, who sees it, and the followed travel
     and shown.contains("Print boarding pass · print 0:08 88% 1:41")
   expect picture(after_keys("t")).contains("│ Count bags 0:08 54% 1:38")
   expect shown.contains("Visa missing desk 2:43") and shown.contains("Average 137.7 s")
+}
+
+test "T and t follow the previous and the next traveler, and go round at either end" {
+  (keys, name) = each(("T", "Lone child"), ("TT", "Hunter"), ("TTtt", "Commuter"))
+  expect picture(after_keys(keys)).contains("Outline, following {name}")
 }
 
 test "a line that breaks a rule is marked, and explained when it's selected" {
@@ -41,6 +47,13 @@ test "the details grow to hold all of an arrangement's problems" {
   expect picture(after_keys("[4"))
     .replace("\n", " ")
     .contains("reach Check visa before any screen collects passport.")
+}
+
+test "the top line counts every problem, and Compare lists the first ten" {
+  shown = picture(after_keys("4", bags_and_pets(List.filled(12, step("Pay")))), (120, 30))
+  expect shown.lines()[0].ends_with("A ✗ 12 problems 1 warning")
+  expect shown.lines().filter(line => line.starts_with("✗")).map(line => "{line}")
+    == List.filled(10, "✗ Travelers reach Pay before any screen collects seat.")
 }
 
 test "weights that are a year's passengers are shown whole" {
@@ -195,7 +208,7 @@ const key_groups: [Str] = [
   "\t",
   " ",
   "é",
-  "\x1b[A",
+  up,
   down,
   "\x1b[F",
   "aZ\t7\r",
