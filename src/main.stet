@@ -14,7 +14,9 @@ import unix { SignalKind }
 import extra/term_ui as ui
 import ./app { App }
 import ./export
-import ./handover { Handover }
+import ./handover {
+  DuePlan, LatestPlan, LatestTrouble, Results, ThreadResults, Trouble, wait_for_view,
+}
 import ./plan { Plan, Refusal }
 import ./plan_file { PlanFile }
 import ./saver
@@ -52,7 +54,7 @@ claim never uses files except [
 
 fn do_request(edit state: App, options: Options) {
   match state.request.take() else return {
-    :overwrite_plan => Handover.allow_overwrite()
+    :overwrite_plan => Trouble.allow_overwrite()
     :export(may_replace) => export_flow(edit state, options, may_replace) catch e {
       state.refuse(match e {
         Refusal(refusal) => refusal
@@ -111,20 +113,16 @@ fn run_view(take state: App, options: Options, screen: terminal.Screen) {
   redrawing = ui.Options { redraw_on: handover.changes }
   ending = with ScreenIo = screen.io() {
     ui.run(edit state, redrawing, (edit draft, edit provider) => with ui.View = edit provider {
-      draft.save_trouble = Handover.trouble()
+      draft.save_trouble = Trouble.current()
       view.show(edit draft)
 
       // The saver has each edit before it's drawn, and before the next key is handled.
-      if not Handover.offer(draft.plan) { return ui.quit() }
+      if not DuePlan.offer(draft.plan) { return ui.quit() }
       do_request(edit draft, options)
     })
   }
 
-  Handover.end_view(ending)
-}
-
-fn wait_for_view(limit: Duration = forever) -> Bool {
-  handover.changes.wait_until(limit, () => Handover.ending() is not none)
+  Results.end_view(ending)
 }
 
 // Saves until the view ends or a signal comes. The view may be busy or stuck for good, so nothing
@@ -137,7 +135,7 @@ fn run_saver(take file: PlanFile, path: Path, signals: SignalQueue) {
     tasks.race(() => saver.autosave(edit file, path), () => wait_for_view(), () => signals.next())
   tasks.uncanceled(forever, () => {
     fate = saver.save_or_rescue(file, path)
-    Handover.settle(fate)
+    Results.settle(fate)
     signal = received else signals.next(wait: 0s) else return
     Signals.exit_with_signal(signal)
 
@@ -178,16 +176,18 @@ fn main() -> u8 {
 
   is_new_sample = found is none and options.sample
   state = App.new(if is_new_sample { Plan.sample() } else { found else Plan {} })
-  with Handover = handover.State.new(state.plan, is_saved: not is_new_sample) {
+  with DuePlan = LatestPlan.new(state.plan, is_saved: not is_new_sample),
+      Trouble = LatestTrouble.new(),
+      Results = ThreadResults.new() {
     run_on_screen(state, file, options) catch e {
       Log.line("kioskflow: can't use the terminal: {e}")
     }
 
     // With no terminal, the saver hasn't run.
-    fate = Handover.fate() else saver.save_or_rescue(file, options.file.path())
+    fate = Results.fate() else saver.save_or_rescue(file, options.file.path())
     fate.announce()
     if fate is not :saved { return 1 }
-    match Handover.ending() {
+    match Results.view_ending() {
       some(:quit) => 0
       some(:interrupted) => 130  // as a shell reports Ctrl-C
       none => 1

@@ -1,7 +1,7 @@
 // Saves the plans that the view hands over, and saves or rescues the last one.
 import io
 import tasks
-import ./handover { Handover, changes }
+import ./handover { DuePlan, Trouble, changes }
 import ./plan { Plan }
 import ./plan_file { PlanFile }
 
@@ -18,21 +18,19 @@ pub type Fate =
 
 // Runs until it's canceled. A save that fails is tried again.
 pub fn autosave(edit file: PlanFile, path: Path) {
-  while changes.wait_until(() => Handover.unsaved() is not none)
+  while changes.wait_until(() => DuePlan.unsaved() is not none)
       and tasks.sleep(save_interval) is :woke
-      and Handover.unsaved() is some(version) {
+      and DuePlan.unsaved() is some(version) {
     save(edit file, path, version) catch e {
       if tasks.is_canceled() { return }
-      Handover.report_trouble(
-        if e.reason is :changed { :changed_by_another } else { :failed("{e}") }
-      )
+      Trouble.report(if e.reason is :changed { :changed_by_another } else { :failed("{e}") })
     }
   }
 }
 
 fn save(edit file: PlanFile, path: Path, version: Frozen<Plan>) {
   // A plan counts as saved only once it has been.
-  claim before Handover.confirm(confirmed) {
+  claim before DuePlan.confirm(confirmed) {
     any PlanFile.save(_, _, written) returned _ { written == confirmed.value }
   }
 
@@ -40,20 +38,21 @@ fn save(edit file: PlanFile, path: Path, version: Frozen<Plan>) {
     any PlanFile.save(_, _, written) returned _ { written == version.value }
   }
 
-  claim if fails { Handover.confirm never called }
-  claim before PlanFile.allow_overwrite(_, _) { last Handover.take_overwrite returned true }
+  claim if fails { DuePlan.confirm never called }
+  claim before PlanFile.allow_overwrite(_, _) { last Trouble.take_overwrite returned true }
 
-  if Handover.take_overwrite() { file.allow_overwrite(path) }
+  if Trouble.take_overwrite() { file.allow_overwrite(path) }
   file.save(path, version)
-  Handover.confirm(version)
+  DuePlan.confirm(version)
+  Trouble.clear()
 }
 
 // No edit is taken after this has begun.
 pub fn save_or_rescue(take file: PlanFile, path: Path) -> Fate {
-  claim before Handover.unsaved { Handover.close called }
+  claim before DuePlan.unsaved { DuePlan.close called }
 
   // An unsaved plan goes to its file, or else to a new one, and is given up only if both fail.
-  claim any Handover.unsaved returned due {
+  claim any DuePlan.unsaved returned due {
     match result {
       :saved => due is none or any PlanFile.save(_, _, written) returned _ { written == due?.value }
       :rescued(_, _) => any plan_file.rescue(_, written) returned _ { written == due?.value }
@@ -64,8 +63,8 @@ pub fn save_or_rescue(take file: PlanFile, path: Path) -> Fate {
 
   claim if result is :saved { plan_file.rescue never called }
 
-  Handover.close()
-  latest = Handover.unsaved() else return :saved
+  DuePlan.close()
+  latest = DuePlan.unsaved() else return :saved
   tasks.limit_waits(time_for_last_save, () => save(edit file, path, latest)) catch e {
     name = plan_file.rescue(path, latest) catch second { return :unwritten(latest, e, second) }
     return :rescued(name, e)
