@@ -22,7 +22,8 @@ pub data Notice { text: Text, is_bad: Bool = false }
 
 pub type SaveTrouble = changed_by_another | failed(Text)
 
-// Something that the user asked for, which main has to do because it touches a file.
+// Something that the user asked for, which the view can't do because it uses no files and doesn't
+// talk to the saver. editor.stet writes an export itself, and passes a W on to the saver.
 pub type Request = overwrite_plan | export(may_replace: Bool)
 
 // The whole state is copied at each key, so the large parts are frozen.
