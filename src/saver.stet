@@ -1,7 +1,9 @@
-// Saves the plans that the view hands over, and saves or rescues the last one.
+// The saver's thread: it saves the plans that the view hands over, and saves or rescues the last.
 import io
+import sockets { SignalQueue }
 import tasks
-import ./handover { DuePlan, Trouble, changes }
+import unix { SignalKind }
+import ./handover { DuePlan, Trouble, changes, wait_for_view }
 import ./plan { Plan }
 import ./plan_file { PlanFile }
 
@@ -16,8 +18,24 @@ pub type Fate =
   | rescued(name: Text, save_error: io.Error)
   | unwritten(version: Frozen<Plan>, save_error: io.Error, rescue_error: io.Error)
 
+// Saves until the view ends or a signal comes, and then saves or rescues the last plan. Returns
+// where that is, and the signal if one has come by then. The view may be busy or stuck for good, so
+// nothing here needs it to end, or writes to the terminal.
+pub fn run(take file: PlanFile, path: Path, signals: SignalQueue) -> (Fate, SignalKind?) {
+  claim any save_or_rescue returned fate { fate == result.0 }
+
+  (_, _, heard) =
+    tasks.race(() => autosave(edit file, path), () => wait_for_view(), () => signals.next())
+
+  // Some signals also cancel this thread, which mustn't stop the last save.
+  tasks.uncanceled(forever, () => {
+    fate = save_or_rescue(file, path)
+    (fate, heard else signals.next(wait: 0s))
+  })
+}
+
 // Runs until it's canceled. A save that fails is tried again.
-pub fn autosave(edit file: PlanFile, path: Path) {
+fn autosave(edit file: PlanFile, path: Path) {
   while changes.wait_until(() => DuePlan.unsaved() is not none)
       and tasks.sleep(save_interval) is :woke
       and DuePlan.unsaved() is some(version) {
