@@ -33,6 +33,9 @@ const ending_signals: List<SignalKind> = SignalKind.all.filter(
 
 // Returns the exit code, which counts unless a signal ended the program.
 pub fn run_to_end(state: App, file: PlanFile, paths: Paths) -> u8 {
+  // The view and the saver share the one `DuePlan` that the caller provides.
+  claim never uses handover.LatestPlan.new
+
   run_on_screen(state, file, paths) catch e { Log.line("kioskflow: can't use the terminal: {e}") }
 
   // With no terminal, the saver hasn't run.

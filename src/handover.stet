@@ -18,6 +18,10 @@ pub type LatestPlan {
   // The program is ending, so the plan is final.
   is_final: Bool = false,
 }
+  // So the plan that the last save reads is the last that was taken.
+  claim every method {
+    if old @is_final { @is_final and @plan == old @plan }
+  }
 
 pub fn LatestPlan.new(take plan: Frozen<Plan>, is_saved: Bool) -> LatestPlan {
   LatestPlan { plan, is_saved }
@@ -25,7 +29,7 @@ pub fn LatestPlan.new(take plan: Frozen<Plan>, is_saved: Bool) -> LatestPlan {
 
 // Returns false if the program is ending, and takes no more edits.
 fn LatestPlan.offer(edit self, version: Frozen<Plan>) -> Bool {
-  claim result == not @is_final
+  claim result == not @is_final and @is_final == old @is_final
   claim @plan == if result { version } else { old @plan }
 
   // A plan that has changed is due to be saved, whatever changed it.
@@ -49,7 +53,7 @@ fn LatestPlan.unsaved(self) -> Frozen<Plan>? {
 // Records that this version is in the plan's file.
 fn LatestPlan.confirm(edit self, version: Frozen<Plan>) {
   // An edit that came during the save is still due.
-  claim @plan == old @plan and @is_saved == (version == @plan)
+  claim @plan == old @plan and @is_saved == (version == @plan) and @is_final == old @is_final
 
   @is_saved = version == @plan
 }

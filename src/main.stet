@@ -5,6 +5,7 @@ import cli
 import io
 import system
 import ./app { App }
+import ./editor
 import ./ending
 import ./export_file
 import ./handover { DuePlan, LatestPlan, LatestTrouble, Results, ThreadResults, Trouble }
@@ -22,6 +23,13 @@ claim never uses files except [
   plan_file.rescue,
   export_file.write,
 ]
+
+// The plan changes only in a pass of the view, which hands it to the saver. Nothing else hands one
+// over, only a save says that it's saved, and edits are taken until the last save begins.
+claim never uses App.adopt except [editor.run_pass]
+claim never uses DuePlan.offer except [editor.run_pass]
+claim never uses DuePlan.confirm except [saver.save]
+claim never uses DuePlan.close except [saver.save_or_rescue]
 
 fn main() -> u8 {
   // The user hears of a plan that wasn't saved.
