@@ -1,9 +1,9 @@
-// A kiosk can't take a branch on a trait that it asks about until it has asked.
-import ./flow { Stop, named, screen_rows, stand_for }
+// Which traits an outline asks, and the part of `rules.keeps_rules` that's about them: a kiosk
+// can't take a branch on such a trait until it has asked.
+import ./flow { Stop, named, screen_rows }
 import ./kiosk { Condition, Screen, meets_all }
 import ./outline { Row, Step, rows }
-import ./rules { is_collected }
-import ./trip { reaches, rejects }
+import ./trip { rejects }
 
 // The facts that a branch on a trait of the same name would have to wait for.
 pub fn asked_traits(stops: [Stop]) -> Set<Text> {
@@ -48,10 +48,10 @@ pub spec fn are_branch_needs(stops: [Stop], screens: [Screen], lines: [Row]) -> 
 // The traveler visits no screen under a branch on an asked trait before they've been asked.
 pub spec fn asks_first(screens: [Screen], steps: [Step], traits: [Text]) -> Bool {
   lines = screen_rows(rows(steps))
-  every at in 0..lines.size { is_asked_by(screens, lines, at, traits) }
+  every at in 0..lines.size { is_asked_in_time(screens, lines, at, traits) }
 }
 
-spec fn is_asked_by(screens: [Screen], lines: [Row], at: Int, traits: [Text]) -> Bool {
+pub spec fn is_asked_in_time(screens: [Screen], lines: [Row], at: Int, traits: [Text]) -> Bool {
   not visits(screens, lines, at, traits) or every name: Text {
     if is_about(lines[at].under, name) and asks(screens, lines, name) {
       was_asked(screens, lines[..at], name, traits)
@@ -59,7 +59,7 @@ spec fn is_asked_by(screens: [Screen], lines: [Row], at: Int, traits: [Text]) ->
   }
 }
 
-spec fn was_asked(screens: [Screen], above: [Row], name: Text, traits: [Text]) -> Bool {
+pub spec fn was_asked(screens: [Screen], above: [Row], name: Text, traits: [Text]) -> Bool {
   any line in above {
     meets_all(line.under, traits) and collects(screens, line, name)
   }
@@ -76,7 +76,7 @@ spec fn is_about(branches: [Condition], name: Text) -> Bool {
   branches.has(:has(name)) or branches.has(:lacks(name))
 }
 
-spec fn visits(screens: [Screen], lines: [Row], at: Int, traits: [Text]) -> Bool {
+pub spec fn visits(screens: [Screen], lines: [Row], at: Int, traits: [Text]) -> Bool {
   0 <= at < lines.size and meets_all(lines[at].under, traits) and every earlier in lines[..at] {
     if meets_all(earlier.under, traits) and screen_of(screens, earlier) is some(screen) {
       not rejects(screen, traits)
@@ -90,27 +90,4 @@ spec fn collects(screens: [Screen], line: Row, fact: Text) -> Bool {
 
 spec fn screen_of(screens: [Screen], line: Row) -> Screen? {
   if line.entry is :screen(name) { named(screens, name) } else { none }
-}
-
-// The same rule for one stop of an outline that's been laid out, which is how it's checked.
-pub spec fn is_decided_at(stops: [Stop], at: Int, traits: [Text]) -> Bool {
-  not reaches(stops, at, traits)
-    or every name in stops[at].branch_needs { is_collected(stops[..at], name, traits) }
-}
-
-pub proof fn decided_at_each_stop(stops: [Stop], screens: [Screen], lines: [Row], traits: [Text]) {
-  require stand_for(stops, screens, lines, []), are_branch_needs(stops, screens, lines)
-  claim every at in 0..stops.size {
-    is_decided_at(stops, at, traits) == is_asked_by(screens, lines, at, traits)
-  }
-
-  prove every at in 0..stops.size {
-    reaches(stops, at, traits) == visits(screens, lines, at, traits)
-  }
-
-  prove every at in 0..stops.size {
-    every name: Text {
-      is_collected(stops[..at], name, traits) == was_asked(screens, lines[..at], name, traits)
-    }
-  }
 }

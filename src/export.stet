@@ -1,8 +1,7 @@
 // An arrangement as a Markdown document, to hand to whoever builds the kiosk.
 part export_spec
 
-import ./asking { asks_first }
-import ./flow { named, route }
+import ./flow { named }
 import ./kiosk { Condition, Screen, Traveler }
 import ./outline { Entry, Row, Step, rows }
 import ./plan { Arrangement, Plan }
@@ -12,10 +11,7 @@ import ./words
 
 // Returns none if the arrangement breaks a rule.
 pub fn document(whole: Plan, arrangement: Arrangement) -> Text? {
-  claim (result is not none) == every traits: List<Text> {
-    keeps_rules(route(whole.screens, arrangement.steps, traits), traits)
-      and asks_first(whole.screens, arrangement.steps, traits)
-  }
+  claim (result is not none) == keeps_rules(whole.screens, arrangement.steps)
 
   // Its flow is the outline that was checked: the same lines, in order, under the same branches.
   claim if result is some(text) {

@@ -5,7 +5,7 @@ import bitset { BitSet }
 import ./flow { Stop }
 import ./kiosk { Screen, meets_all }
 import ./precedence { Progress }
-import ./rules { keeps_rules }
+import ./rules { wastes_no_printout }
 import ./trip { rejects, visited }
 
 // Moves the printouts of a valid order below its other lines, keeping the order within each kind.
@@ -14,7 +14,7 @@ pub fn move_down(stops: [Stop], order: [Size]) -> List<Size> {
   // Printing later costs nobody any time.
   claim every traits: List<Text> {
     (after, before) = (route_along(stops, result, traits), route_along(stops, order, traits))
-    if keeps_rules(before, traits) { is_same_trip(after, before, traits) }
+    if wastes_no_printout(visited(before, traits), traits) { is_same_trip(after, before, traits) }
   }
 
   claim keeps_order_within_kinds(stops, result, order)

@@ -1,12 +1,24 @@
 // The two rules about order, checked for every route and not only for the sample travelers.
 part rules_lemmas
 
-import ./asking { is_decided_at }
+import ./asking { are_branch_needs, asks_first, is_asked_in_time, visits, was_asked }
 import ./exits { Exit, are_exits, get_past, leaves_before }
-import ./flow { Stop, shown }
+import ./flow { Stop, route, screen_rows, shown, stand_for }
 import ./kiosk { Condition, Screen, meets_all }
+import ./outline { Row, Step, rows }
 import ./search
 import ./trip { reaches, rejects, visited }
+
+// All that it takes for an outline to be valid. The first rule is that a screen has the facts that
+// it needs: those that it lists, and those that decide its branches. The second is about printing.
+// Both are about the part of a route that the traveler really visits.
+pub spec fn keeps_rules(screens: [Screen], steps: [Step]) -> Bool {
+  every traits: List<Text> {
+    has_facts_ready(visited(route(screens, steps, traits), traits))
+      and asks_first(screens, steps, traits)
+      and wastes_no_printout(visited(route(screens, steps, traits), traits), traits)
+  }
+}
 
 // A screen relies only on facts that an earlier screen collected.
 pub spec fn has_facts_ready(route: [Screen]) -> Bool {
@@ -26,20 +38,10 @@ pub spec fn wastes_no_printout(route: [Screen], traits: [Text]) -> Bool {
   }
 }
 
-// The rules are about the part of a route that the traveler really visits.
-pub spec fn keeps_rules(route: [Screen], traits: [Text]) -> Bool {
-  has_facts_ready(visited(route, traits)) and wastes_no_printout(visited(route, traits), traits)
-}
-
-// That, and the facts that the stops need for their branches.
-pub spec fn is_sound_for(stops: [Stop], traits: [Text]) -> Bool {
-  keeps_rules(shown(stops, traits), traits)
-    and every at in 0..stops.size { is_decided_at(stops, at, traits) }
-}
-
 // The harm that the second rule is for: nobody gets a printout and is then sent to a desk.
 pub proof fn no_printout_is_wasted(route: [Screen], traits: [Text]) {
-  require keeps_rules(route, traits), any screen in route { rejects(screen, traits) }
+  require wastes_no_printout(visited(route, traits), traits),
+    any screen in route { rejects(screen, traits) }
   claim every screen in visited(route, traits) { rejects(screen, traits) or not screen.prints }
 }
 
@@ -78,15 +80,13 @@ pub spec fn happens(stops: [Stop], at: Int, fault: Fault, traits: [Text]) -> Boo
 }
 
 pub spec fn is_flagged_if_broken(stops: [Stop], at: Int, problems: [Problem]) -> Bool {
-  (any problem in problems { problem.stop == at }) or every traits: List<Text> {
-    is_ready_at(stops, at, traits)
-      and is_decided_at(stops, at, traits)
-      and is_safe_at(stops, at, traits)
-  }
+  (any problem in problems { problem.stop == at })
+    or every traits: List<Text> { is_sound_at(stops, at, traits) }
 }
 
 pub fn find_problems(stops: [Stop]) -> List<Problem> {
-  claim result.is_empty() == every traits: List<Text> { is_sound_for(stops, traits) }
+  // By `rules_at_each_stop`, this is to say that the outline keeps the rules.
+  claim result.is_empty() == is_sound_at_each_stop(stops)
   claim every problem in result { is_accurate(stops, problem) }
 
   // Each stop where some route breaks a rule has a problem of its own.
@@ -101,18 +101,7 @@ pub fn find_problems(stops: [Stop]) -> List<Problem> {
     if early_print(stops, ways_out, at) is some(problem) { problems.push(problem) }
   }
 
-  prove if problems.is_empty() {
-    every traits: List<Text> { is_sound_for(stops, traits) }
-  } by {
-    prove every traits: List<Text> { is_sound_for(stops, traits) } by {
-      ready_at_each_stop(stops, traits)
-      safe_at_each_stop(stops, traits)
-    }
-  }
-
-  prove if not problems.is_empty() {
-    any traits: List<Text> { not is_sound_for(stops, traits) }
-  } by {
+  prove if not problems.is_empty() { not is_sound_at_each_stop(stops) } by {
     breaks_a_rule(stops, problems[0])
   }
 

@@ -1,7 +1,20 @@
 // The rules restated for one stop at a time, which is how they're checked.
 part of rules
 
-pub spec fn is_collected(stops: [Stop], fact: Text, traits: [Text]) -> Bool {
+pub spec fn is_sound_at_each_stop(stops: [Stop]) -> Bool {
+  every traits: List<Text> {
+    every at in 0..stops.size { is_sound_at(stops, at, traits) }
+  }
+}
+
+// These stand for the three parts of `keeps_rules`, in the same order.
+spec fn is_sound_at(stops: [Stop], at: Int, traits: [Text]) -> Bool {
+  is_ready_at(stops, at, traits)
+    and is_decided_at(stops, at, traits)
+    and is_safe_at(stops, at, traits)
+}
+
+spec fn is_collected(stops: [Stop], fact: Text, traits: [Text]) -> Bool {
   any stop in stops {
     meets_all(stop.conditions, traits) and stop.screen.collects.has(fact)
   }
@@ -15,6 +28,11 @@ spec fn is_ready_at(stops: [Stop], at: Int, traits: [Text]) -> Bool {
   }
 }
 
+spec fn is_decided_at(stops: [Stop], at: Int, traits: [Text]) -> Bool {
+  not reaches(stops, at, traits)
+    or every name in stops[at].branch_needs { is_collected(stops[..at], name, traits) }
+}
+
 spec fn is_safe_at(stops: [Stop], at: Int, traits: [Text]) -> Bool {
   if reaches(stops, at, traits) and stops[at].screen.prints {
     every later in at + 1..stops.size {
@@ -22,6 +40,25 @@ spec fn is_safe_at(stops: [Stop], at: Int, traits: [Text]) -> Bool {
     }
   } else {
     true
+  }
+}
+
+// It requires what `flow.lay_out` claims of an outline's stops.
+pub proof fn rules_at_each_stop(stops: [Stop], screens: [Screen], steps: [Step]) {
+  require every traits: List<Text> { shown(stops, traits) == route(screens, steps, traits) }
+  require stand_for(stops, screens, screen_rows(rows(steps)), [])
+  require are_branch_needs(stops, screens, screen_rows(rows(steps)))
+  claim is_sound_at_each_stop(stops) == keeps_rules(screens, steps)
+
+  prove every traits: List<Text> {
+    (every at in 0..stops.size { is_sound_at(stops, at, traits) })
+      == (has_facts_ready(visited(route(screens, steps, traits), traits))
+        and asks_first(screens, steps, traits)
+        and wastes_no_printout(visited(route(screens, steps, traits), traits), traits))
+  } by {
+    ready_at_each_stop(stops, traits)
+    decided_at_each_stop(stops, screens, screen_rows(rows(steps)), traits)
+    safe_at_each_stop(stops, traits)
   }
 }
 
@@ -49,6 +86,23 @@ proof fn ready_with_one_more(route: [Screen], last: Screen) {
     })
 }
 
+proof fn decided_at_each_stop(stops: [Stop], screens: [Screen], lines: [Row], traits: [Text]) {
+  require stand_for(stops, screens, lines, []), are_branch_needs(stops, screens, lines)
+  claim every at in 0..stops.size {
+    is_decided_at(stops, at, traits) == is_asked_in_time(screens, lines, at, traits)
+  }
+
+  prove every at in 0..stops.size {
+    reaches(stops, at, traits) == visits(screens, lines, at, traits)
+  }
+
+  prove every at in 0..stops.size {
+    every name: Text {
+      is_collected(stops[..at], name, traits) == was_asked(screens, lines[..at], name, traits)
+    }
+  }
+}
+
 proof fn safe_at_each_stop(stops: [Stop], traits: [Text]) {
   claim wastes_no_printout(visited(shown(stops, traits), traits), traits)
     == every at in 0..stops.size { is_safe_at(stops, at, traits) }
@@ -74,12 +128,11 @@ proof fn safe_at_each_stop(stops: [Stop], traits: [Text]) {
 
 proof fn breaks_a_rule(stops: [Stop], problem: Problem) {
   require is_accurate(stops, problem)
-  claim any traits: List<Text> { not is_sound_for(stops, traits) }
+  claim not is_sound_at_each_stop(stops)
 
   prove every traits: List<Text> {
-    if happens(stops, problem.stop, problem.fault, traits) { not is_sound_for(stops, traits) }
-  } by {
-    ready_at_each_stop(stops, traits)
-    safe_at_each_stop(stops, traits)
+    if happens(stops, problem.stop, problem.fault, traits) {
+      not is_sound_at(stops, problem.stop, traits)
+    }
   }
 }

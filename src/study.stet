@@ -1,5 +1,4 @@
 // All that's worked out about one arrangement, so that drawing it computes nothing.
-import ./asking { asks_first }
 import ./flow { Stop, named, route, screen_rows, shown, stand_for }
 import ./kiosk { Screen, Traveler }
 import ./outline { Line, Row, Step, lists, rows }
@@ -47,9 +46,7 @@ pub fn Study.new(screens: [Screen], travelers: [Traveler], steps: [Step]) -> Stu
   claim every traits: List<Text> { shown(result.stops, traits) == route(screens, steps, traits) }
 
   // An arrangement has problems exactly when some route breaks a rule.
-  claim result.problems.is_empty() == every traits: List<Text> {
-    keeps_rules(route(screens, steps, traits), traits) and asks_first(screens, steps, traits)
-  }
+  claim result.problems.is_empty() == keeps_rules(screens, steps)
 
   claim every problem in result.problems { is_accurate(result.stops, problem) }
   claim every at in 0..result.stops.size { is_flagged_if_broken(result.stops, at, result.problems) }
@@ -93,13 +90,7 @@ pub fn Study.new(screens: [Screen], travelers: [Traveler], steps: [Step]) -> Stu
     lines[..at].count(line => line.entry is :screen(_)) == screen_rows(outline_rows[..at]).size
   }
 
-  prove every traits: List<Text> {
-    rules.is_sound_for(stops, traits)
-      == (keeps_rules(route(screens, steps, traits), traits) and asks_first(screens, steps, traits))
-  } by {
-    asking.decided_at_each_stop(stops, screens, screen_rows(outline_rows), traits)
-  }
-
+  proof rules.rules_at_each_stop(stops, screens, steps)
   results = report.run(stops, travelers)
   Study {
     lines,

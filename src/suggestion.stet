@@ -3,7 +3,6 @@
 part suggestion_spec
 
 import bitset { BitSet }
-import ./asking { asks_first }
 import ./flow { Stop, route, screen_rows, shown, stand_for }
 import ./good_order
 import ./kiosk { Screen, Traveler, meets_all }
@@ -35,13 +34,13 @@ pub fn suggest(screens: [Screen], travelers: [Traveler], steps: [Step]) -> Findi
     }
   }
 
-  claim if result is :found(made) { always_keeps_rules(screens, made.steps) }
-  claim if result is :found(made) and always_keeps_rules(screens, steps) {
+  claim if result is :found(made) { keeps_rules(screens, made.steps) }
+  claim if result is :found(made) and keeps_rules(screens, steps) {
     total_time(screens, travelers, made.steps) < total_time(screens, travelers, steps)
   }
 
   // An arrangement that breaks a rule is never said to be as good as any.
-  claim if result is :nothing_quicker { always_keeps_rules(screens, steps) }
+  claim if result is :nothing_quicker { keeps_rules(screens, steps) }
 
   original = Study.new(screens, travelers, steps)
   quick = search(original.stops, travelers) else return :no_valid_order

@@ -1,12 +1,6 @@
 // What a suggestion has to be, in terms of the outlines themselves.
 part of suggestion
 
-spec fn always_keeps_rules(screens: [Screen], steps: [Step]) -> Bool {
-  every traits: List<Text> {
-    keeps_rules(route(screens, steps, traits), traits) and asks_first(screens, steps, traits)
-  }
-}
-
 // The average time is this over the travelers' total weight.
 spec fn total_time(screens: [Screen], travelers: [Traveler], steps: [Step]) -> Int {
   range_list(0, travelers.size).sum(
