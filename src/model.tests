@@ -251,17 +251,16 @@ pub fn mended(built: Kiosk) -> Kiosk {
   if screens == built.screens { built } else { mended(Kiosk { screens, steps: built.steps }) }
 }
 
-// The traits that are asked about and that nobody has, and those that are had and never asked
-// about.
+// The traits that a check or a branch names and nobody has, and those that are had and never named.
 pub fn unmatched(whole: Plan) -> List<Text> {
-  var asked = List<Text>(), had = List<Text>()
-  for screen in whole.screens { asked.extend(screen.turns_away) }
+  var named = List<Text>(), had = List<Text>()
+  for screen in whole.screens { named.extend(screen.turns_away) }
   for arrangement in whole.arrangements {
-    for line in rows(arrangement.steps) { asked.append(traits_named(line.entry, [])) }
+    for line in rows(arrangement.steps) { named.append(traits_named(line.entry, [])) }
   }
 
   for person in whole.travelers { had.extend(person.traits) }
-  Set.of(asked.filter(name => not had.has(name)) + had.filter(name => not asked.has(name))).keys()
+  Set.of(named.filter(name => not had.has(name)) + had.filter(name => not named.has(name))).keys()
 }
 
 pub fn traits_named(entry: Entry, screens: [Screen]) -> List<Text> {

@@ -38,12 +38,13 @@ pub fn Plan.sample() -> Plan {
   Plan.from_json(sample_json) catch _ { panic("the sample is valid") }
 }
 
-// Every trait that a traveler has, or that a check or a branch looks for.
-pub fn Plan.traits(self) -> List<Text> { Set.of(@traits_had() + @traits_asked_about()).keys() }
+// Every trait that a traveler has, or that a check or a branch names.
+pub fn Plan.traits(self) -> List<Text> { Set.of(@traits_had() + @traits_named()).keys() }
 
 pub fn Plan.traits_had(self) -> List<Text> { @travelers.flat_map(traveler => traveler.traits) }
 
-pub fn Plan.traits_asked_about(self) -> List<Text> {
+// The traits that a listed check, or a branch in any arrangement, names.
+pub fn Plan.traits_named(self) -> List<Text> {
   @screens.flat_map(screen => screen.turns_away)
     + @arrangements.flat_map(arrangement => outline.traits(arrangement.steps))
 }

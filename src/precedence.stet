@@ -22,7 +22,10 @@ pub fn obstacle(stops: [Stop], placed: BitSet, line: Size) -> BitSet? {
     who = get_past(ways_out, stops.size, stop.conditions, sources.map(at => stops[at].conditions))
       else continue
     traits = fewest_traits(who)
-    return lines_where(stops, other => turns_away(other, traits) or asks(other, traits, fact))
+    return lines_where(
+      stops,
+      other => turns_away(other, traits) or collects_from(other, traits, fact),
+    )
   }
 
   if not stop.screen.prints { return none }
@@ -62,7 +65,7 @@ pub fn turns_away(stop: Stop, traits: [Text]) -> Bool {
   stop.screen.turns_away.any(name => traits.has(name)) and meets_all(stop.conditions, traits)
 }
 
-fn asks(stop: Stop, traits: [Text], fact: Text) -> Bool {
+fn collects_from(stop: Stop, traits: [Text], fact: Text) -> Bool {
   stop.screen.collects.has(fact) and meets_all(stop.conditions, traits)
 }
 
@@ -75,8 +78,8 @@ pub fn lines_where(stops: [Stop], is_wanted: fn(Stop) -> Bool) -> BitSet {
   found
 }
 
-// Lines that are being placed one by one. It remembers each line's last obstacle, so that asking
-// again about a line that has to wait costs little.
+// Lines that are being placed one by one. It remembers each line's last obstacle, so that trying
+// a line that has to wait costs little the next time.
 pub type Progress { placed: BitSet, obstacles: Map<Size, BitSet> = Map() }
 
 pub fn Progress.new(take placed: BitSet) -> Progress { Progress { placed } }
