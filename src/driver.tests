@@ -4,6 +4,7 @@ import extra/tui { Frame }
 import ./app { App }
 import ./plan { Plan }
 import ./view
+import ./words
 
 pub const up = "\x1b[A"
 pub const down = "\x1b[B"
@@ -29,4 +30,15 @@ pub fn picture(take state: App, size: (Size, Size) = (80, 30)) -> Text {
     .lines()
     .map(line => line.words().list().join(" "))
     .join("\n")
+}
+
+// The message on the status line.
+pub fn said(state: App) -> Text { state.notice?.text else "" }
+
+pub fn arrangement_names(state: App) -> List<Text> {
+  state.plan.arrangements.map(arrangement => arrangement.name)
+}
+
+pub fn problems(state: App) -> List<Text> {
+  state.study().problems.map(problem => words.problem(problem, state.study().stops))
 }

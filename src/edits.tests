@@ -1,4 +1,4 @@
-import ./driver { after_keys, clear_field, down, escape, picture, up }
+import ./driver { after_keys, arrangement_names, clear_field, down, escape, picture, up }
 import ./fixtures { if_has, pinned, step }
 import ./kiosk { Screen, Traveler }
 import ./plan { Plan }
@@ -115,7 +115,7 @@ test "a second copy is refused until it has a name of its own" {
   refused = after_keys(copy_twice)
   expect refused.form is not none
   expect picture(refused).contains(`The arrangement "Today copy" is listed twice.`)
-  expect after_keys(copy_twice + "2\r").plan.arrangements.map(arrangement => arrangement.name)
+  expect arrangement_names(after_keys(copy_twice + "2\r"))
     == ["Today", "Today copy2", "Today copy", "Checks first", "Pass first"]
 }
 

@@ -1,20 +1,15 @@
 import random
-import ./fixtures { if_has, step }
+import ./fixtures { dog_owner, if_has, notices, step }
 import ./flow
 import ./kiosk { Screen, Traveler }
 import ./model { Kiosk }
 import ./order_model { crowd, in_a_row, is_valid, range_of, reordered, scrambled }
 import ./outline { Step }
-import ./quickest { find_leavers }
+import ./quickest { find_leavers, quickest_order }
 
 fn good(built: Kiosk, people: [Traveler]) -> List<Size>? {
   stops = flow.lay_out(built.screens, built.steps)
   order(stops, find_leavers(stops, people), BitSet.new(), range_of(stops.size))
-}
-
-fn best(built: Kiosk, people: [Traveler]) -> List<Size>? {
-  stops = flow.lay_out(built.screens, built.steps)
-  quickest.order(stops, find_leavers(stops, people), BitSet.new(), range_of(stops.size))
 }
 
 fn time_in(lines: [Size], built: Kiosk, people: [Traveler]) -> i128 {
@@ -67,10 +62,6 @@ test "it finds a valid order whenever there is one, and is never slower than a v
   }
 }
 
-fn notices(count: Size, name: Str) -> List<Screen> {
-  List.filled_by(count, at => Screen { name: "{name} {at}", seconds: 5 })
-}
-
 test "spread through a long outline, an airport's lines still get their best order" {
   set_time_limit(120s)
   (core, people) = airport(u32(each(0..30)), 14)
@@ -85,11 +76,9 @@ test "spread through a long outline, an airport's lines still get their best ord
 
   // Those who finish see the padding in any order.
   sent = people.filter(person => model.journey(core, person.traits).desk is not none)
-  least = time_in(best(core, sent) else panic("it's valid"), core, sent)
+  least = time_in(quickest_order(core, sent) else panic("it's valid"), core, sent)
   expect time_in(found, built, sent) == least
 }
-
-const owner = Traveler { name: "Owner", weight: 1, traits: ["pet"] }
 
 test "a check brings the cheapest screens that give what it needs, wherever they are" {
   screens = [
@@ -98,8 +87,8 @@ test "a check brings the cheapest screens that give what it needs, wherever they
     Screen { name: "Look up", seconds: 4, needs: ["card"], collects: ["name"] },
     Screen { name: "Scan card", seconds: 5, collects: ["card"] },
   ]
-  built = in_a_row(screens[..2] + notices(50, "Notice") + screens[2..])
-  expect good(built, [owner])?.first_items(4) == [53, 52, 1, 0]
+  built = in_a_row(screens[..2] + notices(50) + screens[2..])
+  expect good(built, [dog_owner])?.first_items(4) == [53, 52, 1, 0]
 }
 
 test "checks come in order of the time that they take for each traveler they turn away" {
@@ -122,7 +111,7 @@ test "over many airports, an estimate takes under 1% longer than the best order"
     stops = flow.lay_out(built.screens, built.steps)
     found = estimate(stops, find_leavers(stops, people), BitSet.new(), range_of(15))
     estimated += time_in(found else panic("it's valid"), built, people)
-    least += time_in(best(built, people) else panic("it's valid"), built, people)
+    least += time_in(quickest_order(built, people) else panic("it's valid"), built, people)
   }
 
   expect estimated * 100 < least * 101
@@ -136,6 +125,7 @@ test "a check's path is chosen in the light of what's already placed" {
     Screen { name: "Check", seconds: 1, needs: ["name"], turns_away: ["pet"] },
   ])
   stops = flow.lay_out(built.screens, built.steps)
-  leavers = find_leavers(stops, [owner, Traveler { name: "Child", weight: 9, traits: ["minor"] }])
+  leavers =
+    find_leavers(stops, [dog_owner, Traveler { name: "Child", weight: 9, traits: ["minor"] }])
   expect checks_forward(stops, leavers, BitSet.new(), range_of(4)) == [0, 2, 3]
 }

@@ -143,17 +143,17 @@ pub fn keeps_pins(order: [Size], built: Kiosk) -> Bool {
 }
 
 // The outline of these lines, in which each opens the branches that the one above doesn't share.
-pub fn page_of(lines: [Row]) -> List<Row> {
-  var page = List<Row>(), open = List<Condition>()
+pub fn outline_of(lines: [Row]) -> List<Row> {
+  var found = List<Row>(), open = List<Condition>()
   for line in lines {
     while not (open.size <= line.under.size and line.under[..open.size] == open) { _ = open.pop() }
     for when in line.under[open.size..] {
-      page.push(Row { under: open, entry: :branch(when) })
+      found.push(Row { under: open, entry: :branch(when) })
       open.push(when)
     }
 
-    page.push(line)
+    found.push(line)
   }
 
-  page
+  found
 }

@@ -1,4 +1,4 @@
-import ./fixtures { if_has, step }
+import ./fixtures { if_has, sketch, step }
 import ./model { Stroke }
 
 test "lines are listed from top to bottom, with their places" {
@@ -8,16 +8,6 @@ test "lines are listed from top to bottom, with their places" {
     Line { place: [1, 0], entry: :screen("B") },
     Line { place: [2], entry: :screen("C") },
   ]
-}
-
-// Writes an outline as in "A bags(B C) D".
-fn sketch(steps: [Step]) -> Text {
-  steps
-    .map(each_step => match each_step {
-      :screen(name) | :pinned(name) => "{name}"
-      :branch(branch) => "{branch.when.subject()}({sketch(branch.steps)})"
-    })
-    .join(" ")
 }
 
 fn sample() -> List<Step> {
@@ -31,16 +21,16 @@ fn after_move(place: [Size], direction: Direction) -> Text {
 }
 
 test "a step passes a whole branch, and a branch takes its steps along" {
-  expect after_move([0], :down) == "bags(B C) A D"
-  expect after_move([1], :down) == "A D bags(B C)"
-  expect after_move([1, 1], :up) == "A bags(C B) D"
+  expect after_move([0], :down) == "with bags (B, C), A, D"
+  expect after_move([1], :down) == "A, D, with bags (B, C)"
+  expect after_move([1, 1], :up) == "A, with bags (C, B), D"
 }
 
 test "a step leaves a branch at either end, and enters the one above it" {
-  expect after_move([1, 0], :up) == "A B bags(C) D"
-  expect after_move([1, 1], :down) == "A bags(B) C D"
-  expect after_move([1, 0], :outward) == "A bags(C) B D"
-  expect after_move([2], :inward) == "A bags(B C D)"
+  expect after_move([1, 0], :up) == "A, B, with bags (C), D"
+  expect after_move([1, 1], :down) == "A, with bags (B), C, D"
+  expect after_move([1, 0], :outward) == "A, with bags (C), B, D"
+  expect after_move([2], :inward) == "A, with bags (B, C, D)"
 }
 
 test "a step can't leave the outline, or go under a screen" {
@@ -52,12 +42,12 @@ test "steps are added, removed and changed in place" {
   var steps = sample()
   insert(edit steps, lines(steps)[1].place_below(), step("A"))
   insert(edit steps, lines(steps)[0].place_below(), step("E"))
-  expect sketch(steps) == "A E bags(A B C) D"
+  expect sketch(steps) == "A, E, with bags (A, B, C), D"
   rename_screen(edit steps, "A", "Z")
   set_condition(edit steps, [2], :has("pet"))
-  expect sketch(steps) == "Z E pet(Z B C) D"
+  expect sketch(steps) == "Z, E, with pet (Z, B, C), D"
   remove(edit steps, [2])
-  expect sketch(steps) == "Z E D"
+  expect sketch(steps) == "Z, E, D"
 }
 
 // The model of an outline is the page that the user sees: a list of indented lines.
@@ -189,5 +179,9 @@ test "a line that's appended shares its neighbor's branches, from the outermost 
   ]
   var steps = List<Step>()
   for at, under in nests { append(edit steps, under, step("{at}")) }
-  expect sketch(steps) == "bags(pet(0 1) 2 pet(3)) pet(bags(4)) pet(5) 6 bags(bags(7))"
+  expect sketch(steps)
+    == [
+      "with bags (with pet (0, 1), 2, with pet (3)), with pet (with bags (4)), without pet (5), 6,",
+      "with bags (with bags (7))",
+    ].join(" ")
 }

@@ -3,7 +3,7 @@ import ./kiosk { Screen }
 import ./model { Kiosk }
 import ./order_model { best_of, crowd, in_a_row, range_of, scrambled, valid_orders }
 
-fn quickest_order(built: Kiosk, people: [Traveler]) -> List<Size>? {
+pub fn quickest_order(built: Kiosk, people: [Traveler]) -> List<Size>? {
   stops = flow.lay_out(built.screens, built.steps)
   order(stops, find_leavers(stops, people), BitSet.new(), range_of(stops.size))
 }

@@ -1,4 +1,4 @@
-import ./fixtures { step }
+import ./fixtures { steps_of }
 import ./model { Stroke, TravelerSketch }
 
 const screens = [
@@ -14,9 +14,7 @@ const travelers = [
   Traveler { name: "Visitor", weight: 1, traits: ["no visa"] },
 ]
 
-fn report_for(names: [Str]) -> Report {
-  run(flow.lay_out(screens, names.map(name => step(name))), travelers)
-}
+fn report_for(names: [Str]) -> Report { run(flow.lay_out(screens, steps_of(names)), travelers) }
 
 test "a screen that only repeats is waste, but not one that also asks something new" {
   outcome = report_for(["Find", "Name", "Passport", "Notice"]).outcomes[0]

@@ -1,5 +1,5 @@
 import ./export
-import ./fixtures { if_has, if_lacks, step }
+import ./fixtures { check_pet, dog_owner, if_has, if_lacks, print_pass, step }
 import ./plan { Arrangement, Plan }
 import ./words
 
@@ -38,14 +38,10 @@ test "each line knows who sees it, and when" {
   expect checks_first.running_times(4)[..6] == [15, 18, 24, 42, 47, none]
 }
 
-const check_pet = Screen { name: "Check pet", seconds: 3, turns_away: ["pet"] }
-const print_pass = Screen { name: "Print pass", seconds: 8, prints: true }
+const pet_check = Screen { ..check_pet, seconds: 3 }
 const choose_seat = Screen { name: "Choose seat", seconds: 25, collects: ["seat"] }
 
-const owners = [
-  Traveler { name: "Commuter", weight: 9 },
-  Traveler { name: "Dog owner", weight: 1, traits: ["pet"] },
-]
+const owners = [Traveler { name: "Commuter", weight: 9 }, dog_owner]
 
 // The problems of an outline, which isn't exported, or else its average time.
 fn findings(screens: [Screen], steps: [Step]) -> List<Text> {
@@ -61,8 +57,8 @@ fn findings(screens: [Screen], steps: [Step]) -> List<Text> {
 
 test "a printout may come ahead of a check that can't turn its travelers away" {
   steps = [if_lacks("pet", [step("Print pass")]), step("Check pet")]
-  expect findings([check_pet, print_pass], steps) == ["10.2 s"]
-  expect findings([Screen { ..check_pet, turns_away: ["pet", "no visa"] }, print_pass], steps) == [
+  expect findings([pet_check, print_pass], steps) == ["10.2 s"]
+  expect findings([Screen { ..pet_check, turns_away: ["pet", "no visa"] }, print_pass], steps) == [
     "Travelers without pet get a printout at Print pass, and Check pet could still turn them away.",
   ]
 }
@@ -71,18 +67,18 @@ test "travelers who are already at a desk don't lack a fact" {
   screens = [choose_seat, Screen { ..print_pass, needs: ["seat"] }]
   seating = if_lacks("pet", [step("Choose seat")])
   check_first = [step("Check pet"), seating, step("Print pass")]
-  expect findings(screens + [check_pet], check_first) == ["32.7 s"]
-  expect findings(screens + [check_pet], [seating, step("Print pass"), step("Check pet")]) == [
+  expect findings(screens + [pet_check], check_first) == ["32.7 s"]
+  expect findings(screens + [pet_check], [seating, step("Print pass"), step("Check pet")]) == [
     "Travelers with pet reach Print pass before any screen collects seat.",
     "Travelers get a printout at Print pass, and Check pet could still turn them away.",
   ]
-  expect findings(screens + [Screen { ..check_pet, needs: ["seat"] }], check_first)
+  expect findings(screens + [Screen { ..pet_check, needs: ["seat"] }], check_first)
     == ["Travelers reach Check pet before any screen collects seat."]
 }
 
 test "a check that everyone has already passed turns nobody away" {
   rest = [step("Print pass"), step("Check pet")]
-  expect findings([check_pet, print_pass], [step("Check pet")] + rest) == ["12.9 s"]
-  expect findings([check_pet, print_pass], [if_has("bags", [step("Check pet")])] + rest)
+  expect findings([pet_check, print_pass], [step("Check pet")] + rest) == ["12.9 s"]
+  expect findings([pet_check, print_pass], [if_has("bags", [step("Check pet")])] + rest)
     == ["Travelers get a printout at Print pass, and Check pet could still turn them away."]
 }

@@ -1,15 +1,16 @@
-import ./app { App }
-import ./driver { after_keys, down, picture, up }
+import ./driver { after_keys, arrangement_names, down, picture, problems, said, up }
 import ./export
-import ./fixtures { bags_and_pets, if_has, if_lacks, pinned, step }
+import ./fixtures {
+  bags_and_pets, check_pet, dog_owner, if_has, if_lacks, notices, pinned, print_pass, sketch, step,
+  steps_of,
+}
 import ./flow
 import ./model { Kiosk, Stroke, TravelerSketch }
 import ./order_model {
-  best_of, crowd, in_a_row, is_valid, keeps_pins, page_of, printing_last, scrambled, screen_lines,
-  time_of, valid_orders,
+  best_of, crowd, in_a_row, is_valid, keeps_pins, outline_of, printing_last, scrambled,
+  screen_lines, time_of, valid_orders,
 }
 import ./plan { Plan }
-import ./words
 
 // The model tries every order.
 fn check_against_model(built: Kiosk, people: [Traveler]) {
@@ -29,7 +30,7 @@ fn check_against_model(built: Kiosk, people: [Traveler]) {
   lines = screen_lines(built.steps)
   :found(suggested) = finding else panic("there's an order to suggest")
   expect model.rows(suggested.steps)
-    == page_of(printing_last(best, orders, built).map(at => lines[at]))
+    == outline_of(printing_last(best, orders, built).map(at => lines[at]))
 }
 
 test "the suggestion is the best order that keeps the rules and the pins, printing last" (
@@ -70,7 +71,7 @@ test "at any length, a suggestion harms nobody and is quicker than a valid origi
 
   after = Kiosk { ..built, steps: suggested.steps }
   lines = screen_lines(built.steps)
-  expect model.rows(after.steps) == page_of(suggested.order.map(at => lines[at]))
+  expect model.rows(after.steps) == outline_of(suggested.order.map(at => lines[at]))
   expect is_valid(after) and keeps_pins(suggested.order, built)
   expect time_of(after, people) < time_of(built, people) or not is_valid(built)
 
@@ -95,24 +96,9 @@ test "the check refuses an order that loses or repeats a line, or crosses a pin"
   for order in wrong { expect not is_allowed(order, stops) }
 }
 
-// Writes an outline as in "A, with bags (B, C (pinned))".
-fn sketch(steps: [Step]) -> Text {
-  steps
-    .map(line => match line {
-      :screen(name) => "{name}"
-      :pinned(name) => "{name} (pinned)"
-      :branch(branch) => "{words.condition(branch.when)} ({sketch(branch.steps)})"
-    })
-    .join(", ")
-}
-
-fn said(state: App) -> Text { state.notice?.text else "" }
-
-fn names(state: App) -> List<Text> { state.plan.arrangements.map(arrangement => arrangement.name) }
-
 test "s adds the quickest order of Today, in Outline or Compare" {
   state = after_keys(each("s", "4s"))
-  expect names(state) == ["Today", "Today reordered", "Checks first", "Pass first"]
+  expect arrangement_names(state) == ["Today", "Today reordered", "Checks first", "Pass first"]
   expect state.plan.arrangements[0] == Plan.sample().arrangements[0]
   shown = picture(state)
   expect shown.contains("Today reordered ✓ valid") and shown.contains("125.2 s, 6.1 s wasted")
@@ -128,7 +114,7 @@ test "s adds the quickest order of Today, in Outline or Compare" {
 }
 
 test "a suggestion takes a name that's free, and one u removes just it" {
-  expect names(after_keys("s[s[s"))[..4]
+  expect arrangement_names(after_keys("s[s[s"))[..4]
     == ["Today", "Today reordered 3", "Today reordered 2", "Today reordered"]
   expect after_keys("s[su").plan == after_keys("s").plan
   expect after_keys("4aTODAY Reordered\r[s").arrangement().name == "Today reordered 2"
@@ -163,7 +149,8 @@ test "s mends a flagged arrangement, unless a pin is in the way" {
 
   blocked = after_keys(unnest + up.repeat(6) + "ps")
   expect picture(blocked).contains("Print boarding pass… · pinned")
-  expect said(blocked) == "No order keeps the rules and the pins." and names(blocked).size == 3
+  expect said(blocked) == "No order keeps the rules and the pins."
+    and arrangement_names(blocked).size == 3
 }
 
 test "no line crosses Contact details once it's pinned" {
@@ -180,9 +167,6 @@ test "no line crosses Contact details once it's pinned" {
 }
 
 const check_visa = Screen { name: "Check visa", seconds: 10, turns_away: ["no visa"] }
-const check_pet = Screen { name: "Check pet", seconds: 2, turns_away: ["pet"] }
-const print_pass = Screen { name: "Print pass", seconds: 8, prints: true }
-const dog_owner = Traveler { name: "Dog owner", weight: 1, traits: ["pet"] }
 
 test "a quick check comes before one that turns more away, and both before a welcome" {
   start = model.plan_of(in_a_row([Screen { name: "Welcome", seconds: 4 }, check_visa, check_pet]), [
@@ -208,16 +192,12 @@ test "a flagged arrangement is mended though that saves no time, or nobody has a
   expect sketch(state.arrangement().steps) == "Check visa, Print pass" and said(state) == message
 }
 
-fn notices(count: Size) -> List<Screen> {
-  List.filled_by(count, at => Screen { name: "S{at + 1}", seconds: 5 })
-}
-
 test "in 200 lines, a check comes forward with the screen that it needs" {
   var screens = notices(199) + [Screen { ..check_pet, seconds: 3, needs: ["booking"] }]
   screens[149].collects = ["booking"]
   people = [Traveler { name: "Commuter", weight: 9 }, dog_owner]
   state = after_keys("s", model.plan_of(in_a_row(screens), people))
-  expect sketch(state.arrangement().steps[..4]) == "S150, Check pet, S1, S2"
+  expect sketch(state.arrangement().steps[..4]) == "Notice 150, Check pet, Notice 1, Notice 2"
   expect said(state) == "Average 998.0 s → 899.0 s. A quicker order may exist."
 }
 
@@ -235,7 +215,8 @@ test "it's sure of up to 16 screen lines, counting pinned ones and not branches"
 test "a saving that's too small to show is still suggested" {
   people = [Traveler { name: "Commuter", weight: 1_000_000 }, dog_owner]
   state = after_keys("s", model.plan_of(in_a_row(notices(1) + [check_pet]), people))
-  expect said(state) == "Average 7.0 s → 7.0 s. No order is quicker." and names(state).size == 2
+  expect said(state) == "Average 7.0 s → 7.0 s. No order is quicker."
+    and arrangement_names(state).size == 2
 }
 
 fn small_airport(take steps: List<Step>, extras: [Screen] = []) -> Plan {
@@ -254,8 +235,6 @@ fn small_airport(take steps: List<Step>, extras: [Screen] = []) -> Plan {
     dog_owner,
   ])
 }
-
-fn steps_of(screens: [Str]) -> List<Step> { screens.map(name => step(name)) }
 
 test "printouts go last in their own order, and a branch is split for that" {
   bags = if_has("bags", steps_of(["Print tags", "Bag directions"]))
@@ -291,7 +270,7 @@ test "a check that prints isn't a printout" {
 }
 
 test "a long outline prints last too" {
-  more = in_a_row(List.filled_by(18, at => Screen { name: "Notice {at + 1}", seconds: 5 }))
+  more = in_a_row(notices(18))
   steps = steps_of(["Welcome", "Check pet", "Print pass"]) + more.steps
   state = after_keys("s", small_airport(steps, more.screens))
   expect state.arrangement().steps
@@ -355,10 +334,6 @@ fn bag_drop(take steps: List<Step>) -> Plan {
 const goods = if_has("bags", [step("Dangerous goods")])
 const cabin = if_lacks("bags", [step("Cabin rules")])
 
-fn problems(state: App) -> List<Text> {
-  state.study().problems.map(problem => words.problem(problem, state.study().stops))
-}
-
 test "a branch stays below the question that decides it" {
   start = bag_drop([step("Any bags?"), goods])
   unmoved = after_keys("s", start)
@@ -384,7 +359,8 @@ test "a branch above its question is flagged and not exported, and s mends it" {
   expect said(state) == "Average 14.8 s → 15.6 s. No order is quicker."
 
   blocked = after_keys(down.repeat(4) + "ps", start)
-  expect said(blocked) == "No order keeps the rules and the pins." and names(blocked).size == 1
+  expect said(blocked) == "No order keeps the rules and the pins."
+    and arrangement_names(blocked).size == 1
 }
 
 test "a screen that's unused, or under a branch on its trait, doesn't ask it" {
