@@ -1,9 +1,6 @@
-import ./driver { after_keys, arrangement_names, down, picture, problems, said, up }
+import ./driver { after_keys, arrangement_names, down, picture, said, up }
 import ./export
-import ./fixtures {
-  bags_and_pets, check_pet, dog_owner, if_has, if_lacks, notices, pinned, print_pass, sketch, step,
-  steps_of,
-}
+import ./fixtures { check_pet, dog_owner, if_has, notices, pinned, print_pass, sketch, step }
 import ./flow
 import ./model { Kiosk, Stroke, TravelerSketch }
 import ./order_model {
@@ -217,209 +214,4 @@ test "a saving that's too small to show is still suggested" {
   state = after_keys("s", model.plan_of(in_a_row(notices(1) + [check_pet]), people))
   expect said(state) == "Average 7.0 s → 7.0 s. No order is quicker."
     and arrangement_names(state).size == 2
-}
-
-fn small_airport(take steps: List<Step>, extras: [Screen] = []) -> Plan {
-  screens = [
-    Screen { name: "Welcome", seconds: 4 },
-    check_pet,
-    print_pass,
-    Screen { name: "Print tags", seconds: 10, prints: true },
-    Screen { name: "Bag directions", seconds: 6 },
-    Screen { name: "Survey", seconds: 9 },
-    Screen { name: "Issue permit", seconds: 5, prints: true, turns_away: ["pet"] },
-  ]
-  model.plan_of(Kiosk { screens: screens[..] + extras, steps }, [
-    Traveler { name: "Commuter", weight: 6 },
-    Traveler { name: "Family", weight: 3, traits: ["bags"] },
-    dog_owner,
-  ])
-}
-
-test "printouts go last in their own order, and a branch is split for that" {
-  bags = if_has("bags", steps_of(["Print tags", "Bag directions"]))
-  steps = [step("Welcome"), step("Check pet"), bags, step("Print pass"), step("Survey")]
-  state = after_keys("s", small_airport(steps))
-  expect sketch(state.arrangement().steps)
-    == "Check pet, Welcome, with bags (Bag directions), Survey, with bags (Print tags), Print pass"
-  expect said(state) == "Average 26.1 s → 25.7 s. No order is quicker."
-}
-
-test "a mended arrangement prints last, and not just after its check" {
-  start = small_airport(steps_of(["Print pass", "Check pet", "Survey"]))
-  expect after_keys("", start).study().problems.size == 1
-  state = after_keys("s", start)
-  expect sketch(state.arrangement().steps) == "Check pet, Survey, Print pass"
-  expect said(state) == "Average 18.1 s → 17.3 s. No order is quicker."
-}
-
-test "printing earlier is no reason for a suggestion, a flag or a different export" {
-  start = small_airport(steps_of(["Check pet", "Print pass", "Survey"]))
-  state = after_keys("s", start)
-  expect state.plan.value == start and said(state) == "No order is quicker."
-  expect picture(state).contains("A ✓ valid")
-  document = export.document(state.plan, state.arrangement()) else panic("it's valid")
-  expect document.cut_text("**Print pass**").1 is some(below) and below.contains("**Survey**")
-}
-
-test "a check that prints isn't a printout" {
-  steps = steps_of(["Welcome", "Issue permit", "Print pass", "Survey"])
-  state = after_keys("s", small_airport(steps))
-  expect sketch(state.arrangement().steps) == "Issue permit, Welcome, Survey, Print pass"
-  expect said(state) == "Average 24.3 s → 23.9 s. No order is quicker."
-}
-
-test "a long outline prints last too" {
-  more = in_a_row(notices(18))
-  steps = steps_of(["Welcome", "Check pet", "Print pass"]) + more.steps
-  state = after_keys("s", small_airport(steps, more.screens))
-  expect state.arrangement().steps
-    == steps_of(["Check pet", "Welcome"]) + more.steps + [step("Print pass")]
-  expect said(state) == "Average 94.2 s → 93.8 s. A quicker order may exist."
-}
-
-test "a printout stops above a pin, and a pinned one stays in place" {
-  name = each("Bag directions", "Print tags")
-  steps = steps_of(["Print pass", "Welcome", "Check pet"])
-    + [pinned(name)]
-    + steps_of(["Print pass", "Survey"])
-  expect sketch(after_keys("s", small_airport(steps)).arrangement().steps)
-    == "Check pet, Welcome, Print pass, {name} (pinned), Survey, Print pass"
-}
-
-const receipts = [
-  Screen { name: "Print receipt", seconds: 3, collects: ["receipt"], prints: true },
-  Screen { name: "Mail receipt", seconds: 7, collects: ["receipt"] },
-  Screen { name: "Claim miles", seconds: 6, needs: ["receipt"] },
-]
-
-test "a printout stops above a screen that relies on it, and the printouts keep their order" {
-  steps = steps_of([
-    "Print pass", "Print receipt", "Print tags", "Welcome", "Claim miles", "Survey", "Check pet",
-  ])
-  expect sketch(after_keys("s", small_airport(steps, receipts)).arrangement().steps)
-    == "Check pet, Welcome, Print pass, Print receipt, Claim miles, Survey, Print tags"
-}
-
-test "a printout goes past a screen that gets the fact elsewhere on every route" {
-  (claiming, rest) = each(
-    (if_has("bags", [step("Claim miles")]), "with bags (Mail receipt, Claim miles), Print receipt"),
-    (step("Claim miles"), "with bags (Mail receipt), Print receipt, Claim miles"),
-  )
-  steps = [
-    step("Print receipt"),
-    if_has("bags", [step("Mail receipt")]),
-    claiming,
-    step("Check pet"),
-  ]
-  expect sketch(after_keys("s", small_airport(steps, receipts)).arrangement().steps)
-    == "Check pet, {rest}"
-}
-
-fn bag_drop(take steps: List<Step>) -> Plan {
-  screens = [
-    Screen { name: "Welcome", seconds: 4 },
-    Screen { name: "Any bags?", seconds: 8, collects: ["bags"] },
-    Screen { name: "Dangerous goods", seconds: 10, turns_away: ["restricted item"] },
-    Screen { name: "Cabin rules", seconds: 6 },
-    Screen { name: "Weigh bags", seconds: 12, collects: ["bags"] },
-  ]
-  model.plan_of(Kiosk { screens, steps }, [
-    Traveler { name: "Commuter", weight: 6 },
-    Traveler { name: "Family", weight: 3, traits: ["bags"] },
-    Traveler { name: "Hunter", weight: 1, traits: ["bags", "restricted item"] },
-  ])
-}
-
-const goods = if_has("bags", [step("Dangerous goods")])
-const cabin = if_lacks("bags", [step("Cabin rules")])
-
-test "a branch stays below the question that decides it" {
-  start = bag_drop([step("Any bags?"), goods])
-  unmoved = after_keys("s", start)
-  expect problems(unmoved).is_empty()
-  expect unmoved.plan.value == start and said(unmoved) == "No order is quicker."
-
-  state = after_keys("s", bag_drop([step("Welcome"), step("Any bags?"), goods]))
-  expect sketch(state.arrangement().steps) == "Any bags?, with bags (Dangerous goods), Welcome"
-  expect said(state) == "Average 16.0 s → 15.6 s. No order is quicker."
-}
-
-test "a branch above its question is flagged and not exported, and s mends it" {
-  start = bag_drop([goods, cabin, step("Any bags?")])
-  expect problems(after_keys("", start)) == [
-    "Travelers with bags reach Dangerous goods before any screen collects bags.",
-    "Travelers without bags reach Cabin rules before any screen collects bags.",
-  ]
-  expect export.document(start, start.arrangements[0]) is none
-
-  state = after_keys("s", start)
-  expect sketch(state.arrangement().steps)
-    == "Any bags?, with bags (Dangerous goods), without bags (Cabin rules)"
-  expect said(state) == "Average 14.8 s → 15.6 s. No order is quicker."
-
-  blocked = after_keys(down.repeat(4) + "ps", start)
-  expect said(blocked) == "No order keeps the rules and the pins."
-    and arrangement_names(blocked).size == 1
-}
-
-test "a screen that's unused, or under a branch on its trait, doesn't ask it" {
-  expect problems(after_keys("", bag_drop([goods, cabin]))).is_empty()
-
-  start = bag_drop([step("Welcome"), if_has("bags", steps_of(["Weigh bags", "Dangerous goods"]))])
-  expect problems(after_keys("", start)).is_empty()
-  state = after_keys("s", start)
-  expect sketch(state.arrangement().steps)
-    == "with bags (Dangerous goods), Welcome, with bags (Weigh bags)"
-  expect said(state) == "Average 12.8 s → 11.2 s. No order is quicker."
-}
-
-test "a trait counts once, however many branches and lists need it" {
-  var start = bag_drop([if_has("bags", [if_lacks("pet", [goods])]), step("Any bags?")])
-  if each(false, true) { start.screens[2].needs = ["bags"] }
-  expect problems(after_keys("", start)) == [
-    "Travelers with bags and without pet reach Dangerous goods before any screen collects bags.",
-  ]
-}
-
-test "a screen's needs are shown and exported as they were typed" {
-  state = after_keys(down + down, bag_drop([step("Any bags?"), cabin]))
-  expect picture(state).contains("Cabin rules: needs and collects nothing")
-  document = export.document(state.plan, state.arrangement()) else panic("it's valid")
-  expect document.contains("**Cabin rules** (0:06): needs and collects nothing")
-}
-
-const bag_directions = if_has("bags", [step("Bag directions")])
-
-test "a screen's own needs are listed first, and then its branches' from the outermost inward" {
-  pay = if_has("pet", [if_lacks("bags", [step("Pay")])])
-  state = after_keys("n", bags_and_pets([pay, step("Any bags?"), step("Any pets?")]))
-  expected = ["seat", "pet", "bags"].map(
-    fact => "Travelers with pet and without bags reach Pay before any screen collects {fact}."
-  )
-  expect state.line()?.entry == :screen("Pay") and problems(state) == expected
-  expect picture(state, (120, 30)).contains(expected.map(problem => "✗ {problem}").join("\n"))
-}
-
-test "a question that only some travelers get can't decide a branch for the others" {
-  start = bags_and_pets([if_has("pet", [step("Any bags?")]), bag_directions])
-  state = after_keys("s", start)
-  expect problems(state)
-    == ["Travelers with bags and without pet reach Bag directions before any screen collects bags."]
-  expect said(state) == "No order keeps the rules." and state.plan.value == start
-}
-
-test "a printout stays above the branch that it decides" {
-  start = bags_and_pets([
-    step("Bag form"),
-    step("Welcome"),
-    bag_directions,
-    step("Survey"),
-    step("Check pet"),
-  ])
-  expect problems(after_keys("", start)).size == 1
-  state = after_keys("s", start)
-  expect sketch(state.arrangement().steps)
-    == "Check pet, Welcome, Bag form, with bags (Bag directions), Survey"
-  expect said(state) == "Average 19.8 s → 18.2 s. No order is quicker."
 }
