@@ -1,8 +1,33 @@
-"""What the scripts share: typing into the built program on a terminal of its own, and a large plan."""
-import fcntl, os, pty, re, select, struct, termios, time
+"""What the scripts share: running their cases, typing into the built program on a terminal of its own,
+and building plans."""
+import fcntl, json, multiprocessing, os, pty, re, select, struct, sys, tempfile, termios, time, traceback
 
-PROGRAM = os.environ["PROGRAM"]
+PROGRAM = os.path.abspath(os.environ["PROGRAM"])
 REDRAW = b"\x0c"
+
+
+def run_cases(cases, at_once=1):
+    """A case is a function and its arguments, and starts in an empty working folder. To run only some,
+    name their functions, as in `PROGRAM=tmp/main test/run.py editing_the_sample`."""
+    chosen = [case for case in cases if not sys.argv[1:] or case[0].__name__ in sys.argv[1:]]
+    assert chosen, "no case has that name"
+    with multiprocessing.get_context("fork").Pool(at_once) as pool:
+        failures = [failure for failure in pool.imap(failure_of, chosen) if failure]
+    assert not failures, "\n".join([f"{len(failures)} of {len(chosen)} cases failed:", *failures])
+
+
+def failure_of(case):
+    check, *arguments = case
+    top = os.getcwd()
+    with tempfile.TemporaryDirectory(dir=top) as folder:
+        os.chdir(folder)
+        try:
+            check(*arguments)
+        except AssertionError as failure:
+            line = traceback.extract_tb(failure.__traceback__)[1].lineno
+            return f"{check.__name__} {arguments}, at line {line}: {failure}"
+        finally:
+            os.chdir(top)
 
 
 def wait_for(terminal, text):
@@ -48,6 +73,11 @@ def play(arguments, moves):
     read_to_end(terminal)  # It can't end while the terminal's buffer is full.
     assert os.waitpid(child, 0)[1] == 0, "it didn't end cleanly"
     return waits
+
+
+def write_plan(plan, path):
+    with open(path, "w") as file:
+        json.dump(plan, file)
 
 
 def branch(when, *steps):
