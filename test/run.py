@@ -3,7 +3,8 @@
 larger than a real kiosk's."""
 import json, os, random, signal
 
-from driving import branch, countries_plan, launch, play, read_to_end, wait_for
+from driving import branch, countries_plan, play, read_to_end, run_cases, wait_for, write_plan
+from session import CLOSING, Session
 
 LARGEST = 2**32 - 1
 
@@ -17,7 +18,7 @@ def large_plan():
         needs = [f"f{group - 1}"] if group else []
         screens.append({"name": f"S{n}", "seconds": LARGEST, "needs": needs, "collects": [f"f{group}"]})
         when = {"lacks" if n % 2 else "has": f"t{group}"}
-        steps.append({"branch": {"when": when, "steps": [{"screen": f"S{n}"}]}})
+        steps.append(branch(when, {"screen": f"S{n}"}))
 
     travelers = [{"name": f"T{n}", "weight": LARGEST, "traits": [f"t{n % 100}"]} for n in range(200)]
     return {"screens": screens, "travelers": travelers, "arrangements": [{"name": "Large", "steps": steps}]}
@@ -32,8 +33,8 @@ def checked_plan():
             {"name": f"Ask {n}", "seconds": 1, "collects": [f"f{n}"]},
             {"name": f"Print {n}", "seconds": 1, "needs": [f"f{n}"], "prints": True},
         ]
-        asking = {"branch": {"when": {"lacks": f"t{n}"}, "steps": [{"screen": f"Ask {n}"}]}}
-        steps += [{"screen": f"Check {n}"}, asking]
+        collecting = branch({"lacks": f"t{n}"}, {"screen": f"Ask {n}"})
+        steps += [{"screen": f"Check {n}"}, collecting]
     for n in range(200):
         steps += [{"screen": f"Print {n}"}, {"screen": f"Check {n}"}, {"screen": f"Print {n}"}]
 
@@ -52,7 +53,7 @@ def unordered_plan(count):
             travelers.append({"name": f"T{n}", "weight": 1 + n * 11 % 17, "traits": [f"t{n}", "bags"]})
         screens.append(screen)
         step = {"screen": f"S{n}"}
-        steps.append({"branch": {"when": {"has": "bags"}, "steps": [step]}} if n % 5 == 1 else step)
+        steps.append(branch({"has": "bags"}, step) if n % 5 == 1 else step)
 
     return {"screens": screens, "travelers": travelers, "arrangements": [{"name": "Long", "steps": steps}]}
 
@@ -85,102 +86,134 @@ def varied_countries(seed):
     return plan
 
 
-play(["plan.json", "--sample"], [
-    ("", "Average 137.7 s"),
-    ("Jx", "it breaks a rule"),
-    ("u]x", "Exported to flow.md"),
-    ("4e!\r", "Checks first!"),
-])
-assert open("flow.md").read().startswith("# Checks first\n")
-assert json.load(open("plan.json"))["arrangements"][1]["name"] == "Checks first!"
+def arrangement(path, position):
+    return json.load(open(path))["arrangements"][position]
 
-with open("large.json", "w") as file:
-    json.dump(large_plan(), file)
-play(["large.json", "--export", "large.md"], [
-    ("", f"Average {500 * LARGEST}.0 s"),
-    ("s", "No quicker order was found."),
-    ("J3", "Weight"),
-    ("x", "Exported to large.md"),
-])
-assert open("large.md").read().count("- **S") == 1000
 
-with open("checked.json", "w") as file:
-    json.dump(checked_plan(), file)
-play(["checked.json"], [("", "✓ valid"), ("d", "✗ 2 problems"), ("s", "✓ valid")])
-assert json.load(open("checked.json"))["arrangements"][1]["name"] == "Checked reordered"
+def suggest(plan, at_first, outcome):
+    """Opens the plan and presses s, expecting each text in turn. Returns the new arrangement, and how
+    long it took to come."""
+    write_plan(plan, "plan.json")
+    waits = play(["plan.json"], [("", at_first), ("s", outcome)])
+    return arrangement("plan.json", 1), waits[1]
 
-for count, outlook in [(16, "No order is quicker."), (200, "A quicker order may exist.")]:
-    with open("unordered.json", "w") as file:
-        json.dump(unordered_plan(count), file)
-    waits = play(["unordered.json"], [("", "Long ✓ valid"), ("s", outlook)])
-    assert waits[1] < 2, f"a suggestion for {count} screens took {waits[1]:.1f} s"
-    assert json.load(open("unordered.json"))["arrangements"][1]["name"] == "Long reordered"
 
-for countries, count, change, limit in [(80, 200, "16.1 s → 15.3 s", 2), (100, 250, "16.5 s → 15.4 s", 5)]:
+def editing_the_sample():
+    play(["plan.json", "--sample"], [
+        ("", "Average 137.7 s"),
+        ("Jx", "it breaks a rule"),
+        ("u]x", "Exported to flow.md"),
+        ("4e!\r", "Checks first!"),
+    ])
+    assert open("flow.md").read().startswith("# Checks first\n")
+    assert arrangement("plan.json", 1)["name"] == "Checks first!"
+
+
+def exporting_a_large_plan():
+    write_plan(large_plan(), "large.json")
+    play(["large.json", "--export", "large.md"], [
+        ("", f"Average {500 * LARGEST}.0 s"),
+        ("s", "No quicker order was found."),
+        ("J3", "Weight"),
+        ("x", "Exported to large.md"),
+    ])
+    assert open("large.md").read().count("- **S") == 1000
+
+
+def mending_a_plan_of_many_checks():
+    write_plan(checked_plan(), "checked.json")
+    play(["checked.json"], [("", "✓ valid"), ("d", "✗ 2 problems"), ("s", "✓ valid")])
+    assert arrangement("checked.json", 1)["name"] == "Checked reordered"
+
+
+def suggesting_in_time(count, outlook):
+    suggested, seconds = suggest(unordered_plan(count), "Long ✓ valid", outlook)
+    assert seconds < 2, f"it took {seconds:.1f} s"
+    assert suggested["name"] == "Long reordered"
+
+
+def suggesting_for_many_countries(countries, count, change, limit):
     plan = countries_plan(countries, count)
-    with open("countries.json", "w") as file:
-        json.dump(plan, file)
-    waits = play(["countries.json"], [("", "A ✓ valid"), ("s", f"Average {change}. A quicker order may exist.")])
-    assert waits[1] < limit, f"a suggestion for {countries} countries took {waits[1]:.1f} s"
+    suggested, seconds = suggest(plan, "A ✓ valid", f"Average {change}. A quicker order may exist.")
+    assert seconds < limit, f"it took {seconds:.1f} s"
     steps = plan["arrangements"][0]["steps"]
     scans, rest = steps[:countries + 1], steps[countries + 1:]
-    expected = scans + rest[::4] + [step for n, step in enumerate(rest) if n % 4]
-    assert json.load(open("countries.json"))["arrangements"][1]["steps"] == expected
+    assert suggested["steps"] == scans + rest[::4] + [step for n, step in enumerate(rest) if n % 4]
 
-times = []
-for seed in range(12):
-    with open("countries.json", "w") as file:
-        json.dump(varied_countries(seed), file)
-    times.append(play(["countries.json"], [("", "Outline"), ("s", "A reordered ✓ valid")])[1])
-assert max(times) < 2, f"suggestions for 60 countries took {[round(time, 1) for time in times]} s"
 
-# Of 1,000 screens, a quarter are checks. Those that print collect nothing that another needs.
-printing = unordered_plan(1000)
-printouts = [screen for screen in printing["screens"][2::5] if "turns_away" not in screen]
-for screen in printouts:
-    screen["prints"] = True
-with open("printing.json", "w") as file:
-    json.dump(printing, file)
-play(["printing.json"], [("", "problems"), ("s", "Long reordered ✓ valid")])
-suggested = json.load(open("printing.json"))["arrangements"][1]["steps"]
-assert suggested[-len(printouts):] == [{"screen": screen["name"]} for screen in printouts]
+def suggesting_for_varied_countries(seed):
+    _, seconds = suggest(varied_countries(seed), "Outline", "A reordered ✓ valid")
+    assert seconds < 2, f"it took {seconds:.1f} s"
 
-# The terminal is closed during a conflict, on a plan that's outside the working folder.
-os.mkdir("elsewhere")
-os.chdir("elsewhere")
-child, terminal = launch(["../large.json"])
-wait_for(terminal, "Average")
-with open("../large.json", "w") as file:
-    file.write("{}")
-os.write(terminal, b"d")
-wait_for(terminal, "Not saved")
-os.close(terminal)
-assert os.waitstatus_to_exitcode(os.waitpid(child, 0)[1]) == -signal.SIGHUP
-assert open("../large.json").read() == "{}"
-assert len(json.load(open("large.json.unsaved"))["arrangements"][0]["steps"]) == 999
-play(["large.json.unsaved"], [("", "Large ✓ valid")])
 
-# The runtime's limits let a plan of any name be rescued to the working folder, past taken names.
-os.mkdir("../team")
-for name in ["p.json", ".p.json", "p.json.unsaved", "a plan*", "größe.json"]:
-    play([f"../team/{name}", "--sample"], [("", "Average")])
-    team = sorted(os.listdir("../team"))
-    for rescued in [f"{name}.unsaved", f"{name}.unsaved5"]:
-        child, terminal = launch([f"../team/{name}"])
-        wait_for(terminal, "Average")
-        with open(f"../team/{name}", "a") as file:
-            file.write("\n")
-        os.write(terminal, b"d")
-        wait_for(terminal, "Not saved")
-        os.write(terminal, b"q")
-        said = read_to_end(terminal)
-        assert os.waitstatus_to_exitcode(os.waitpid(child, 0)[1]) == 1
+def printing_last_in_a_large_plan():
+    """Of 1,000 screens, a quarter are checks. Those that print collect nothing that another needs."""
+    plan = unordered_plan(1000)
+    printouts = [screen for screen in plan["screens"][2::5] if "turns_away" not in screen]
+    for screen in printouts:
+        screen["prints"] = True
+    suggested, _ = suggest(plan, "problems", "Long reordered ✓ valid")
+    assert suggested["steps"][-len(printouts):] == [{"screen": screen["name"]} for screen in printouts]
+
+
+def work_apart_from_the_team():
+    """Moves to an empty working folder, with another for plans at ../team."""
+    os.mkdir("team")
+    os.mkdir("elsewhere")
+    os.chdir("elsewhere")
+
+
+def delete_a_line_in_a_conflict(session, replacement=None):
+    session.change_from_outside(replacement)
+    session.send("d")
+    wait_for(session.terminal, "Not saved")
+
+
+def rescuing_a_large_plan_at_a_hangup():
+    work_apart_from_the_team()
+    with Session(large_plan(), "../team/large.json") as session:
+        delete_a_line_in_a_conflict(session, replacement="{}")
+        session.send(CLOSING)
+        assert session.wait_for_exit() == -signal.SIGHUP
+    assert open("../team/large.json").read() == "{}"
+    assert len(arrangement("large.json.unsaved", 0)["steps"]) == 999
+    play(["large.json.unsaved"], [("", "Large ✓ valid")])
+
+
+def rescuing_past_taken_names(name):
+    """The runtime's limits let a plan of any name be rescued to the working folder."""
+    def expect_rescue_to(rescued):
+        with Session(path=f"../team/{name}") as session:
+            team = sorted(os.listdir("../team"))
+            delete_a_line_in_a_conflict(session)
+            session.send("q")
+            said = read_to_end(session.terminal)
+            assert session.wait_for_exit() == 1
         assert rescued.encode() in said and f"team/{rescued}".encode() not in said, said
-        assert len(json.load(open(rescued))["arrangements"][0]["steps"]) == 10
+        assert len(arrangement(rescued, 0)["steps"]) == 10
         assert sorted(os.listdir("../team")) == team
-        if rescued.endswith("unsaved"):
-            os.mkdir(f"{rescued}2")
-            os.symlink("../team/missing", f"{rescued}3")
-            os.symlink("../plan.json", f"{rescued}4")
-    for ending in ["", "3", "4", "5"]:
-        os.remove(f"{name}.unsaved{ending}")
+
+    work_apart_from_the_team()
+    expect_rescue_to(f"{name}.unsaved")
+
+    write_plan({}, "../other.json")
+    os.mkdir(f"{name}.unsaved2")
+    os.symlink("../team/missing", f"{name}.unsaved3")
+    os.symlink("../other.json", f"{name}.unsaved4")
+    expect_rescue_to(f"{name}.unsaved5")
+
+
+# They run one at a time, since some are timed.
+run_cases([
+    (editing_the_sample,),
+    (exporting_a_large_plan,),
+    (mending_a_plan_of_many_checks,),
+    (suggesting_in_time, 16, "No order is quicker."),
+    (suggesting_in_time, 200, "A quicker order may exist."),
+    (suggesting_for_many_countries, 80, 200, "16.1 s → 15.3 s", 2),
+    (suggesting_for_many_countries, 100, 250, "16.5 s → 15.4 s", 5),
+    *[(suggesting_for_varied_countries, seed) for seed in range(12)],
+    (printing_last_in_a_large_plan,),
+    (rescuing_a_large_plan_at_a_hangup,),
+    *[(rescuing_past_taken_names, name) for name in ["p.json", ".p.json", "p.json.unsaved", "a plan*", "größe.json"]],
+])

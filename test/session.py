@@ -57,9 +57,10 @@ class Session:
         self.send(f"4e{NEW_NAME}\r")
         wait_for(self.terminal, f"{NEW_NAME} ✓ valid")
 
-    def change_from_outside(self):
-        with open(self.path, "a") as file:
-            file.write("\n")
+    def change_from_outside(self, replacement=None):
+        """With no replacement, it only adds a blank line."""
+        with open(self.path, "w" if replacement else "a") as file:
+            file.write(replacement or "\n")
 
     def stop_a_colleague_in_a_save(self):
         """They undo each edit, so a save that isn't stopped in time changes nothing."""
