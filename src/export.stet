@@ -38,12 +38,9 @@ fn flow_list(
   for at, line in studied.lines {
     invariant list.bytes == bullets(screens, rows(steps)[..at])
 
-    item = match line.entry {
+    item = match studied.content_at(at) {
       :branch(condition) => branch_item(condition)
-      :screen(_) => {
-        stop = studied.stop_of_line[at] else panic("each screen's line has a stop")
-        screen_item(studied.stops[stop].screen)
-      }
+      :screen(found) => screen_item(found.stop.screen)
     }
 
     list.add("{"  ".repeat(line.depth())}- {item}\n")

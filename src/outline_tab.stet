@@ -78,28 +78,27 @@ fn line_list(edit app: App, current: Study) {
     current.lines.size,
     app.cursor.line,
     (row, column) => {
-      stop = current.stop_of_line[row] else {
+      :screen(line) = current.content_at(row) else {
         if column == 0 { line_name(app, current, row, Style { color: :cyan }) }
         return
       }
 
-      style = if has_traveler and times[stop] is none { muted } else { plain }
+      style = if has_traveler and times[line.position] is none { muted } else { plain }
       match column {
         0 => line_name(app, current, row, style)
-        1 => number(words.clock(current.stops[stop].screen.seconds), style)
-        2 => number(words.share(current.audience[stop], current.report.totals.weight), style)
-        else => if has_traveler and times[stop] is some(time) { number(words.clock(time)) }
+        1 => number(words.clock(line.stop.screen.seconds), style)
+        2 => number(words.share(line.audience, current.report.totals.weight), style)
+        else => if has_traveler and times[line.position] is some(time) { number(words.clock(time)) }
       }
     },
   )
 }
 
 fn line_name(app: App, current: Study, row: Size, style: Style) {
-  line = current.lines[row]
-  stop = current.stop_of_line[row]
+  content = current.content_at(row)
   is_broken = current.is_broken(row)
-  name: Text = match line.entry {
-    :screen(screen) => screen
+  name: Text = match content {
+    :screen(line) => line.stop.screen.name
     :branch(condition) => "▾ {words.condition(condition)}"
   }
 
@@ -113,16 +112,16 @@ fn line_name(app: App, current: Study, row: Size, style: Style) {
 
   var runs: List<Run> = [
     mark,
-    Run { text: "│ ".repeat(line.depth()), style: muted },
+    Run { text: "│ ".repeat(current.lines[row].depth()), style: muted },
     Run { text: name, style: if is_broken { bad } else { style } },
   ]
-  if stop is some(at) {
-    if current.stops[at].screen.is_check() { runs.push(Run { text: " · check", style: waste }) }
-    if current.stops[at].screen.prints {
+  if content is :screen(line) {
+    if line.stop.screen.is_check() { runs.push(Run { text: " · check", style: waste }) }
+    if line.stop.screen.prints {
       runs.push(Run { text: " · print", style: Style { color: :magenta } })
     }
 
-    if current.stops[at].is_pinned { return pinned_name(runs) }
+    if line.stop.is_pinned { return pinned_name(runs) }
   }
 
   ui.styled_text(runs, wraps: false)
@@ -175,17 +174,13 @@ fn traveler_times(app: App, current: Study) {
 }
 
 fn line_details(current: Study, row: Size) {
-  if current.lines[row].entry is :branch(condition) {
-    return ui.text("Only travelers {words.condition(condition)} see the steps under this branch.")
+  for problem in current.problems_at(row) {
+    ui.text("✗ {words.problem(problem, current.stops)}", style: bad)
   }
 
-  stop = current.stop_of_line[row] else panic("each screen's line has a stop")
-  for problem in current.problems {
-    if problem.stop == stop {
-      ui.text("✗ {words.problem(problem, current.stops)}", style: bad)
-    }
+  match current.content_at(row) {
+    :branch(condition) =>
+      ui.text("Only travelers {words.condition(condition)} see the steps under this branch.")
+    :screen(line) => ui.text("{line.stop.screen.name}: {words.duties(line.stop.screen)}")
   }
-
-  screen = current.stops[stop].screen
-  ui.text("{screen.name}: {words.duties(screen)}")
 }

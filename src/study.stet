@@ -1,6 +1,6 @@
 // All that's worked out about one arrangement, so that drawing it computes nothing.
 import ./flow { Stop, named, route, screen_rows, shown, stand_for }
-import ./kiosk { Screen, Traveler }
+import ./kiosk { Condition, Screen, Traveler }
 import ./outline { Line, Row, Step, lists, rows }
 import ./report { Outcome, Report, adds_up, is_outcome_of }
 import ./rules { Problem, is_accurate, is_flagged_if_broken, keeps_rules }
@@ -10,13 +10,19 @@ pub type Study {
   pub readonly lines: List<Line>,
   pub readonly stops: List<Stop>,
   // For each line, its position in `stops`, or none if it's a branch.
-  pub readonly stop_of_line: List<Size?>,
+  stop_of_line: List<Size?>,
   // For each stop, the total weight of the travelers who see it.
-  pub readonly audience: List<i128>,
+  audience: List<i128>,
   pub readonly problems: List<Problem>,
   pub readonly report: Report,
 }
   claim every outcome in @report.outcomes { goes_through(outcome.trip, @stops) }
+
+// What's on one line of a study.
+pub type Content = branch(read Condition) | screen(ScreenLine)
+
+// `position` is the stop's, by which problems and running times refer to it.
+pub data ScreenLine { stop: read Stop, position: Size, audience: i128 }
 
 // The study lists these rows, and pairs each screen's line with its own stop: the first with the
 // first, and so on. That stop has the line's screen, and is under the line's branches.
@@ -158,14 +164,26 @@ fn number_screens(lines: [Line]) -> List<Size?> {
   numbers
 }
 
+pub fn Study.content_at(self, line: Size) -> Content {
+  if @lines[line].entry is :branch(condition) { return :branch(condition) }
+  position = @stop_of_line[line] else panic("each screen's line has a stop")
+  :screen(ScreenLine { stop: @stops[position], position, audience: @audience[position] })
+}
+
+pub fn Study.problems_at(self, line: Size) -> List<Problem> {
+  @problems.filter(problem => problem.stop == @stop_of_line[line])
+}
+
 pub fn Study.is_broken(self, line: Size) -> Bool {
   @problems.any(problem => problem.stop == @stop_of_line[line])
 }
 
 // The trait of a line's branch, or those that its screen turns away.
 pub fn Study.traits_at(self, line: Size) -> List<Text> {
-  if @lines[line].entry is :branch(condition) { return [condition.subject()] }
-  @stops[@stop_of_line[line] else panic("each screen's line has a stop")].screen.turns_away
+  match @content_at(line) {
+    :branch(condition) => [condition.subject()]
+    :screen(found) => found.stop.screen.turns_away
+  }
 }
 
 // How long a traveler has spent by the end of each stop, or none for a stop that they don't see.

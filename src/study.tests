@@ -38,6 +38,14 @@ test "each line knows who sees it, and when" {
   expect checks_first.running_times(4)[..6] == [15, 18, 24, 42, 47, none]
 }
 
+test "a line comes with its own stop, audience and problems" {
+  broken = sample_study(2)
+  expect broken.content_at(5) is :branch(condition) and condition == :has("bags")
+  :screen(tags) = broken.content_at(9) else panic("it's a screen's line")
+  expect tags.stop.screen.name == "Print bag tags" and tags.position == 8 and tags.audience == 48
+  expect broken.problems_at(9) == [broken.problems[1]] and broken.problems_at(5).is_empty()
+}
+
 const pet_check = Screen { ..check_pet, seconds: 3 }
 const choose_seat = Screen { name: "Choose seat", seconds: 25, collects: ["seat"] }
 
