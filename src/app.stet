@@ -16,7 +16,7 @@ pub table Tab | title: Str {
 pub data Cursor { arrangement: Size = 0, line: Size = 0, screen: Size = 0, traveler: Size = 0 }
 
 // A version of the plan, and where the user was when they changed it.
-pub data Snapshot { plan: Frozen<Plan>, tab: Tab, cursor: Cursor }
+pub data UndoStep { plan: Frozen<Plan>, tab: Tab, cursor: Cursor }
 
 pub data Notice { text: Text, is_bad: Bool = false }
 
@@ -35,8 +35,8 @@ pub type App {
   pub readonly unmatched: Frozen<Set<Text>>,
   pub tab: Tab = :outline,
   pub cursor: Cursor = Cursor {},
-  pub past: List<Snapshot> = [],
-  pub future: List<Snapshot> = [],
+  pub past: List<UndoStep> = [],
+  pub future: List<UndoStep> = [],
   pub save_trouble: SaveTrouble? = none,
   pub request: Request? = none,
   pub is_help_open: Bool = false,
@@ -90,26 +90,26 @@ pub fn App.change(edit self, apply: fn(edit Plan) fails Refusal) fails Refusal {
   draft.validate()
   if draft == @plan.value { return }
 
-  @past.push(Snapshot { plan: @plan, tab: @tab, cursor: @cursor })
+  @past.push(UndoStep { plan: @plan, tab: @tab, cursor: @cursor })
   @future.clear()
   @adopt(Frozen.of(draft))
 }
 
 pub fn App.undo(edit self) {
   earlier = @past.pop() else return @tell("There's nothing to undo.")
-  @future.push(Snapshot { ..earlier, plan: @plan })
+  @future.push(UndoStep { ..earlier, plan: @plan })
   @restore(earlier)
 }
 
 pub fn App.redo(edit self) {
   later = @future.pop() else return @tell("There's nothing to redo.")
-  @past.push(Snapshot { ..later, plan: @plan })
+  @past.push(UndoStep { ..later, plan: @plan })
   @restore(later)
 }
 
-fn App.restore(edit self, snapshot: Snapshot) {
-  (@tab, @cursor) = (snapshot.tab, snapshot.cursor)
-  @adopt(snapshot.plan)
+fn App.restore(edit self, step: UndoStep) {
+  (@tab, @cursor) = (step.tab, step.cursor)
+  @adopt(step.plan)
 }
 
 fn App.adopt(edit self, take version: Frozen<Plan>) {

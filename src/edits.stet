@@ -196,8 +196,8 @@ fn name_arrangement(edit state: App, form: ArrangementForm) {
 pub fn suggest_order(edit state: App) {
   original = state.study()
   is_exhaustive = suggestion.is_exhaustive(original.stops)
-  finding = suggestion.suggest(state.plan.screens, state.plan.travelers, state.arrangement().steps)
-  match finding {
+  advice = suggestion.suggest(state.plan.screens, state.plan.travelers, state.arrangement().steps)
+  match advice {
     :no_valid_order => fail Refusal { reason: words.no_valid_order(original.stops) }
     :nothing_quicker => state.tell(words.nothing_quicker(is_exhaustive))
     :found(suggested) => {

@@ -1,7 +1,7 @@
 // Where travelers leave an outline for a desk, and who can get past those places.
 import ./flow { Stop }
 import ./kiosk { Condition, meets_all }
-import ./search { Nest, is_possible, rules_out }
+import ./traveler_search { Nest, is_possible, rules_out }
 import ./trip { rejects }
 
 // Travelers who meet `who` are turned away at this stop, if they get that far.
@@ -111,7 +111,7 @@ pub fn get_past(
       }
     }
 
-    who = try search.avoid(known, nests)
+    who = try traveler_search.avoid(known, nests)
     plainest = fewest_traits(who)
     taken = exits.filter(exit => exit.stop < at and meets_all(exit.who, plainest))
     if taken.is_empty() { return who }

@@ -44,7 +44,7 @@ pub fn obstacle(stops: [Stop], placed: BitSet, line: Size) -> BitSet? {
   none
 }
 
-// For each line, the first that always has the same obstacle, so that one search does for both.
+// For each line, the first that always has the same obstacle, so that it's found once for both.
 pub fn find_twins(stops: [Stop]) -> List<Size> {
   var first = Map<(List<Text>, List<Condition>), Size>()
   List.filled_by(stops.size, line => if stops[line].screen.prints {

@@ -6,7 +6,7 @@ import ./exits { Exit, are_exits, get_past, leaves_before }
 import ./flow { Stop, route, screen_rows, shown, stand_for }
 import ./kiosk { Condition, Screen, meets_all }
 import ./outline { Row, Step, rows }
-import ./search
+import ./traveler_search
 import ./trip { reaches, rejects, visited }
 
 // All that it takes for an outline to be valid. The first rule is that a screen has the facts that
@@ -174,7 +174,7 @@ fn early_print(stops: [Stop], ways_out: [Exit], at: Size) -> Problem? {
 
   if not stops[at].screen.prints { return none }
   for exit in reverse ways_out {
-    if exit.stop <= at or search.rules_out(stops[at].conditions, exit.who) { continue }
+    if exit.stop <= at or traveler_search.rules_out(stops[at].conditions, exit.who) { continue }
     if get_past(ways_out, exit.stop, stops[at].conditions + exit.who, []) is not none {
       who = stops[at].conditions + stops[exit.stop].conditions
       return Problem { stop: at, fault: :printed_before(exit.stop), who }

@@ -1,5 +1,5 @@
-// A quicker order for an arrangement's screen lines. The searches propose one, and it's checked
-// here.
+// A quicker order for an arrangement's screen lines. `quickest` or `good_order` proposes one, and
+// it's checked here.
 part suggestion_spec
 
 import bitset { BitSet }
@@ -16,12 +16,12 @@ import ./trip { rejects, visited }
 // `order` has each screen line's position among the original's.
 pub data Suggestion { steps: List<Step>, order: List<Size> }
 
-pub type Finding = found(Suggestion) | nothing_quicker | no_valid_order
+pub type Advice = found(Suggestion) | nothing_quicker | no_valid_order
 
 // Whether there are few enough lines to be sure of the quickest order.
 pub fn is_exhaustive(stops: [Stop]) -> Bool { stops.size <= quickest.max_lines }
 
-pub fn suggest(screens: [Screen], travelers: [Traveler], steps: [Step]) -> Finding {
+pub fn suggest(screens: [Screen], travelers: [Traveler], steps: [Step]) -> Advice {
   // It has the same screen lines, each with its pin and its branches, and none has crossed a pin.
   claim if result is :found(made) {
     is_reordering(screen_rows(rows(made.steps)), screen_rows(rows(steps)), made.order)
@@ -43,13 +43,15 @@ pub fn suggest(screens: [Screen], travelers: [Traveler], steps: [Step]) -> Findi
   claim if result is :nothing_quicker { keeps_rules(screens, steps) }
 
   original = Study.new(screens, travelers, steps)
-  quick = search(original.stops, travelers) else return :no_valid_order
+  quick = choose_order(original.stops, travelers) else return :no_valid_order
   order = printouts.move_down(original.stops, quick)
-  if not is_allowed(order, original.stops) { panic("the search keeps each line, and the pins") }
+  if not is_allowed(order, original.stops) {
+    panic("the chosen order keeps each line, and the pins")
+  }
 
   nested = nest(order.map(line => original.stops[line]))
   suggested = Study.new(screens, travelers, nested)
-  if not suggested.problems.is_empty() { panic("the search keeps the rules") }
+  if not suggested.problems.is_empty() { panic("the chosen order keeps the rules") }
   proof flow.shown_alike(suggested.stops, order.map(line => original.stops[line]))
   prove every traits: List<Text> {
     ends_alike(shown(suggested.stops, traits), shown(original.stops, traits), traits)
@@ -64,7 +66,7 @@ pub fn suggest(screens: [Screen], travelers: [Traveler], steps: [Step]) -> Findi
 
 // The pins cut the outline into parts. The same lines come before a part in any order, so each is
 // ordered by itself.
-fn search(stops: [Stop], travelers: [Traveler]) -> List<Size>? {
+fn choose_order(stops: [Stop], travelers: [Traveler]) -> List<Size>? {
   leavers = quickest.find_leavers(stops, travelers)
   var order = List<Size>()
   while order.size < stops.size {

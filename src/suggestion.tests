@@ -11,21 +11,21 @@ import ./plan { Plan }
 
 // The model tries every order.
 fn check_against_model(built: Kiosk, people: [Traveler]) {
-  finding = suggest(built.screens, people, built.steps)
+  advice = suggest(built.screens, people, built.steps)
   orders = valid_orders(built).filter(order => keeps_pins(order, built))
   best = best_of(orders, built, people) else {
-    expect finding == :no_valid_order
+    expect advice == :no_valid_order
     return
   }
 
   least = time_of(order_model.reordered(built, best), people)
   if is_valid(built) and least == time_of(built, people) {
-    expect finding == :nothing_quicker
+    expect advice == :nothing_quicker
     return
   }
 
   lines = screen_lines(built.steps)
-  :found(suggested) = finding else panic("there's an order to suggest")
+  :found(suggested) = advice else panic("there's an order to suggest")
   expect model.rows(suggested.steps)
     == outline_of(printing_last(best, orders, built).map(at => lines[at]))
 }
@@ -60,9 +60,9 @@ test "at any length, a suggestion harms nobody and is quicker than a valid origi
   set_time_limit(120s)
   (raw, people) = (scrambled(seed, 7 + length % 40, has_pins), crowd(seed))
   built = if is_mended { model.mended(raw) } else { raw }
-  finding = suggest(built.screens, people, built.steps)
-  :found(suggested) = finding else {
-    expect (finding == :nothing_quicker) == is_valid(built)
+  advice = suggest(built.screens, people, built.steps)
+  :found(suggested) = advice else {
+    expect (advice == :nothing_quicker) == is_valid(built)
     return
   }
 
@@ -72,7 +72,7 @@ test "at any length, a suggestion harms nobody and is quicker than a valid origi
   expect is_valid(after) and keeps_pins(suggested.order, built)
   expect time_of(after, people) < time_of(built, people) or not is_valid(built)
 
-  quick = search(flow.lay_out(built.screens, built.steps), people) else panic("it found one")
+  quick = choose_order(flow.lay_out(built.screens, built.steps), people) else panic("it found one")
   printing_early = order_model.reordered(built, quick)
   expect is_valid(printing_early)
   for mix in 0..8 {

@@ -65,9 +65,9 @@ fn leaves_a_choice(decided: Set<Condition>, nest: Nest) -> Bool {
 }
 
 // A dead end has those of the known conditions that lead to it.
-type Finding = way_past(List<Condition>) | dead_end(List<Condition>)
+type Exploration = way_past(List<Condition>) | dead_end(List<Condition>)
 
-fn explore(known: [Condition], nests: [Nest]) -> Finding {
+fn explore(known: [Condition], nests: [Nest]) -> Exploration {
   proved require is_possible(known)
   claim if result is :way_past(found) {
     is_possible(found)
