@@ -14,6 +14,10 @@ pub data Screen is Json {
 
 pub fn Screen.is_check(self) -> Bool { not @turns_away.is_empty() }
 
+pub fn Screen.sends_to_desk(self, traits: [Text]) -> Bool {
+  @turns_away.any(name => traits.has(name))
+}
+
 // A kind of traveler. One of weight 6 is twice as common as one of weight 3.
 pub data Traveler is Json { name: Text, weight: u32, traits: List<Text> = [] }
 

@@ -62,7 +62,7 @@ fn exits_at(stops: [Stop], at: Size) -> List<Exit> {
 }
 
 pub fn turns_away(stop: Stop, traits: [Text]) -> Bool {
-  stop.screen.turns_away.any(name => traits.has(name)) and meets_all(stop.conditions, traits)
+  stop.screen.sends_to_desk(traits) and meets_all(stop.conditions, traits)
 }
 
 fn collects_from(stop: Stop, traits: [Text], fact: Text) -> Bool {

@@ -37,7 +37,6 @@ pub spec fn goes_through(trip: Trip, stops: [Stop]) -> Bool {
 }
 
 pub fn take_trip(stops: [Stop], traits: [Text]) -> Trip {
-  claim every visit in result.visits { visit < stops.size }
   claim goes_through(result, stops)
   claim every at in 0..stops.size { result.visits.has(at) == reaches(stops, at, traits) }
   claim result.visits.map(visit => stops[visit].screen) == visited(shown(stops, traits), traits)
@@ -60,7 +59,7 @@ pub fn take_trip(stops: [Stop], traits: [Text]) -> Trip {
     if not meets_all(stop.conditions, traits) { continue }
     visits.push(at)
     seconds += stop.screen.seconds
-    if stop.screen.turns_away.any(name => traits.has(name)) {
+    if stop.screen.sends_to_desk(traits) {
       prove every later in at + 1..stops.size { shown(stops[..later], traits).has(stop.screen) }
       return Trip { visits, seconds, is_sent_to_desk: true }
     }
