@@ -36,6 +36,7 @@ fn flow_list(
 
   var list = ""
   for at, line in studied.lines {
+    // The list has a bullet for each row so far.
     invariant list.bytes == bullets(screens, rows(steps)[..at])
 
     item = match studied.content_at(at) {

@@ -90,8 +90,10 @@ proof fn overtaking_keeps_trip(
     prove visited(after, traits) == visited(above, traits)
     prove visited(before, traits) == visited(above, traits)
   } else {
-    // The traveler gets the first printout, so no check turns them away.
+    // The traveler gets the first printout.
     prove visited(before, traits)[above.size] == printed[0]
+
+    // So no check turns them away.
     prove every screen in before { not rejects(screen, traits) }
   }
 }

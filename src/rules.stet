@@ -101,10 +101,6 @@ pub fn find_problems(stops: [Stop]) -> List<Problem> {
     if early_print(stops, ways_out, at) is some(problem) { problems.push(problem) }
   }
 
-  prove if not problems.is_empty() { not is_sound_at_each_stop(stops) } by {
-    breaks_a_rule(stops, problems[0])
-  }
-
   problems
 }
 

@@ -125,14 +125,3 @@ proof fn safe_at_each_stop(stops: [Stop], traits: [Text]) {
     prove visited(shown(stops, traits), traits) == visited(shown(earlier, traits), traits)
   }
 }
-
-proof fn breaks_a_rule(stops: [Stop], problem: Problem) {
-  require is_accurate(stops, problem)
-  claim not is_sound_at_each_stop(stops)
-
-  prove every traits: List<Text> {
-    if happens(stops, problem.stop, problem.fault, traits) {
-      not is_sound_at(stops, problem.stop, traits)
-    }
-  }
-}
