@@ -67,9 +67,10 @@ fn run_on_screen(state: App, file: PlanFile, paths: Paths) {
     }))
   })
 
-  // `exit_with_signal` only chooses how the program will exit, and there are two listeners for it
-  // to follow. The saver hears every signal, but only until the plan is safe. `full_screen` hears
-  // just SIGTERM, SIGHUP and SIGQUIT, but until the view has ended too, which may be much later.
+  // This makes the program exit by the signal once main has returned. `end_by_signal` makes the
+  // same call, because neither listener hears everything. The saver hears every kind of signal, but
+  // only until the plan is safe. `full_screen` listens until the view has ended too, which may be
+  // much later, but only for SIGTERM, SIGHUP and SIGQUIT.
   if received is some(signal) { Signals.exit_with_signal(signal) }
 }
 
