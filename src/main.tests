@@ -46,6 +46,28 @@ test "a change is saved by itself, and is there the next time" with scenarios {
   })
 }
 
+test "README.md's example runs as shown" with scenarios {
+  scenarios.run(main, autostart: false, () => {
+    process = launch("plan.json --sample")
+    press(process, "", "Average 137.7 s, 18.6 s wasted")
+    press(process, "s", "Average 137.7 s → 125.2 s. No order is quicker.")
+    press(process, "x", "Exported to flow.md.")
+    process.type_text("q")
+    expect process.wait_for_exit(1s) == 0
+    expect (read_file("flow.md") else "").starts_with("""
+      # Today reordered
+
+      ## Flow
+
+      - **Find booking** (0:15): collects booking, name
+      - **Check booking** (0:03): needs booking; turns away no guardian, pet
+      - **Confirm flight** (0:06): needs booking; collects flight
+      - *Only travelers with foreign trip:*
+        - **Scan passport** (0:18): needs booking; collects passport, name
+      """)
+  })
+}
+
 test "a pin is there the next time, and isn't in the export" with scenarios {
   scenarios.run(main, autostart: false, () => {
     first = launch("plan.json --sample --export before.md")
